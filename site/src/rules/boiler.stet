@@ -1,0 +1,55 @@
+// The boiler keeps the books. Steam comes and goes only through this file's methods.
+import ./units { Pressure, Units, top_pressure }
+
+const units_per_pressure = 500
+const capacity = top_pressure * units_per_pressure
+
+pub type Boiler {
+  pub readonly made: Units,
+  pub readonly stored: Units,
+  pub readonly vented: Units = 0,
+  pub readonly condensed: Units = 0,
+}
+  // All the steam that's made is stored, vented or condensed.
+  claim @made == @stored + @vented + @condensed
+  claim @stored <= capacity
+
+// The steam that it starts with counts as made.
+pub fn Boiler.new(pressure: Pressure) -> Boiler {
+  claim result.pressure() == pressure and result.condensed == 0
+
+  Boiler { made: pressure * units_per_pressure, stored: pressure * units_per_pressure }
+}
+
+pub fn Boiler.pressure(self) -> Pressure { @stored / units_per_pressure }
+
+// Adds new steam, and returns how much of it the safety valve had to let go.
+pub fn Boiler.raise(edit self, steam: Units) -> Units {
+  claim @made == old @made + steam and @condensed == old @condensed
+  claim @vented == old @vented + result
+  claim result == 0 or @pressure() == top_pressure
+
+  excess = max(0, steam - (capacity - @stored))
+  @made += steam
+  @stored += steam - excess
+  @vented += excess
+  excess
+}
+
+// Lets steam out into the air.
+pub fn Boiler.vent(edit self, steam: Units) {
+  proved require steam <= @stored
+  claim identical(self, Boiler { ..old self, stored: @stored, vented: old @vented + steam })
+
+  @stored -= steam
+  @vented += steam
+}
+
+// Gives up steam that has turned to water in a whistle.
+pub fn Boiler.condense(edit self, steam: Units) {
+  proved require steam <= @stored
+  claim identical(self, Boiler { ..old self, stored: @stored, condensed: old @condensed + steam })
+
+  @stored -= steam
+  @condensed += steam
+}

@@ -1,0 +1,47 @@
+// The fire under the boiler. It burns down by itself, and is built up a shovel at a time.
+import ./units { Pressure, Units }
+
+const shovelful = 12_000
+pub const full_grate = 3 * shovelful
+const coal_per_unit = 100
+
+// Each tick burns this fraction of the coal, so a shovelful is mostly gone in fifteen seconds.
+const burn_divisor = 800
+
+const ticks_to_shovel = 50
+
+// The embers never go out, so a neglected organ is weak but can still be played.
+const ember_steam = 60
+const ember_pressure = 800
+
+pub type Coal = Int where 0 <= it <= full_grate
+
+pub type Fire { pub readonly coal: Coal = 0, door_ticks: Size = 0 }
+
+pub fn Fire.new() -> Fire { Fire {} }
+
+pub fn Fire.is_door_open(self) -> Bool { @door_ticks > 0 }
+
+pub fn Fire.can_stoke(self) -> Bool { not @is_door_open() and @coal <= full_grate - shovelful }
+
+// Throws in a shovelful, if the last one is done and there's room on the grate.
+pub fn Fire.stoke(edit self) {
+  claim if old @can_stoke() { @coal == old @coal + shovelful } else { identical(self, old self) }
+
+  if not @can_stoke() { return }
+  @coal += shovelful
+  @door_ticks = ticks_to_shovel
+}
+
+// Burns for a tick, and returns the steam that it raises. An open door lets in cold air and stalls
+// the boiler, which is why it pays to stoke between phrases.
+pub fn Fire.burn(edit self, pressure: Pressure) -> Units {
+  if @is_door_open() {
+    @door_ticks -= 1
+    return 0
+  }
+
+  steam = @coal / coal_per_unit + (if pressure < ember_pressure { ember_steam } else { 0 })
+  @coal -= @coal.ceil_div(burn_divisor)
+  steam
+}
