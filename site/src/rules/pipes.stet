@@ -1,0 +1,52 @@
+// The branching pipe. A trunk runs aft from the boiler, and four branches feed eight whistles each.
+//
+//               bass       tenor      alto       treble
+//                |          |          |          |
+//     boiler ----+----------+----------+----------'
+//           main   midship      aft
+import ./notes { Note }
+import ./units { Units }
+
+// A pipe feeds the notes from `first` up to but not including `end`. Each is listed after the pipes
+// that feed it, so a whistle's route is in the order that the steam takes.
+pub table Pipe | label: Str      | first: Int | end: Int | resistance: Int {
+  main         | "Main"          | 0          | 32       | 14
+  bass         | "Bass branch"   | 0          | 8        | 70
+  midship      | "Midship run"   | 8          | 32       | 36
+  tenor        | "Tenor branch"  | 8          | 16       | 90
+  aft          | "Aft run"       | 16         | 32       | 130
+  alto         | "Alto branch"   | 16         | 24       | 130
+  treble       | "Treble branch" | 24         | 32       | 260
+}
+
+pub const pipe_count = 7
+
+pub fn Pipe.feeds(self, note: Note) -> Bool { @first <= note < @end }
+
+// The boat carries only enough wide bore to replace this many pipes.
+pub const most_wide_pipes = 2
+
+pub type Refit { pub readonly wide: List<Pipe> = [] }
+  claim @wide.size <= most_wide_pipes
+
+pub fn Refit.new() -> Refit { Refit {} }
+
+pub fn Refit.can_toggle(self, pipe: Pipe) -> Bool {
+  @wide.has(pipe) or @wide.size < most_wide_pipes
+}
+
+// Widens a pipe if there's bore to spare, or puts a wide one back as it was.
+pub fn Refit.toggle(edit self, pipe: Pipe) {
+  if @wide.has(pipe) {
+    @wide.retain(other => other != pipe)
+  } else if @can_toggle(pipe) {
+    @wide.push(pipe)
+  }
+}
+
+// The pressure that a pipe loses, which grows with the square of the steam that it carries.
+pub fn Refit.loss(self, pipe: Pipe, load: Units) -> Units {
+  claim if load == 0 { result == 0 }
+
+  load * load * pipe.resistance / (if @wide.has(pipe) { 40_000 } else { 10_000 })
+}
