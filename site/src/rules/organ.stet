@@ -1,0 +1,100 @@
+// The whole instrument, which moves a tick at a time.
+import ./boiler { Boiler }
+import ./fire { Fire }
+import ./flow { Flow, share }
+import ./notes { Note, appetite, minimum_pressure, note_count }
+import ./pipes { Pipe, Refit }
+import ./units { Pressure, Units }
+import ./whistle { Voice, Whistle }
+
+const starting_pressure = 850
+const starting_warmth = 6500
+const ticks_to_drain = 120
+
+pub type Organ {
+  pub readonly boiler: Boiler,
+  pub readonly fire: Fire = Fire(),
+  pub readonly whistles: List<Whistle>,
+  pub readonly refit: Refit = Refit(),
+  pub readonly water_shed: Units = 0,
+  drain_ticks: Size = 0,
+}
+  claim @whistles.size == note_count
+  // All that has condensed is lying in a whistle, or has been spat or drained out of one.
+  claim @boiler.condensed == @whistles.sum(whistle => whistle.water) + @water_shed
+
+// What happened in one tick. `supply` is the pressure that was offered to the pipes, and
+// `blown_off` is the steam that the safety valve let go.
+pub data Tick { supply: Pressure, flow: Flow, voices: List<Voice>, blown_off: Units }
+
+pub fn Organ.new() -> Organ {
+  Organ {
+    boiler: Boiler(starting_pressure),
+    whistles: List.filled(note_count, Whistle { warmth: starting_warmth, water: 0 }),
+  }
+}
+
+pub fn Organ.stoke(edit self) { @fire.stoke() }
+
+pub fn Organ.toggle_width(edit self, pipe: Pipe) { @refit.toggle(pipe) }
+
+pub fn Organ.is_draining(self) -> Bool { @drain_ticks > 0 }
+
+// Opens the drain cocks, which shut again by themselves.
+pub fn Organ.drain(edit self) {
+  if not @is_draining() { @drain_ticks = ticks_to_drain }
+}
+
+pub fn Organ.tick(edit self, open: [Note]) -> Tick {
+  claim result.voices.size == note_count and result.flow.pressures.size == note_count
+
+  // A whistle speaks just when its valve is open and more than its minimum pressure reaches it.
+  claim every note in 0..note_count {
+    (result.voices[note] is :speaking(_))
+      == (open.has(note) and result.flow.pressures[note] > minimum_pressure(note))
+  }
+
+  blown_off = @boiler.raise(@fire.burn(@boiler.pressure()))
+  supply = if @is_draining() { @run_drains() } else { @boiler.pressure() }
+  flow = share(supply, open, @refit)
+  var voices = List<Voice>()
+  for note in 0..note_count {
+    // The boiler holds far more than all the whistles can take in a tick.
+    invariant @boiler.stored >= (note_count - note) * supply
+
+    if open.has(note) {
+      voices.push(@sound(note, flow.pressures[note]))
+    } else {
+      @boiler.condense(@whistles[note].rest(supply))
+      voices.push(:shut)
+    }
+  }
+
+  Tick { supply, flow, voices, blown_off }
+}
+
+// Blows steam through the cocks for a tick, and returns the pressure that they leave for the pipes.
+fn Organ.run_drains(edit self) -> Pressure {
+  proved require @is_draining()
+  claim result <= @boiler.pressure()
+
+  @drain_ticks -= 1
+  @boiler.vent(@boiler.pressure() / 2)
+  for note in 0..note_count { @water_shed += @whistles[note].drain() }
+  @boiler.pressure() * 2 / 3
+}
+
+fn Organ.sound(edit self, note: Note, pressure: Pressure) -> Voice {
+  proved require pressure <= @boiler.stored
+
+  // The steam that a whistle uses comes out of the boiler.
+  claim @boiler.stored == old @boiler.stored - appetite(note, pressure)
+
+  voice = @whistles[note].voice(note, pressure)
+  steam = appetite(note, pressure)
+  condensed = @whistles[note].blow(steam, pressure)
+  @boiler.condense(condensed)
+  @boiler.vent(steam - condensed)
+  if voice is :speaking(_) { @water_shed += @whistles[note].spit() }
+  voice
+}
