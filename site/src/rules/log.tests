@@ -1,0 +1,63 @@
+import ./flow { share }
+import ./pipes { Refit }
+import ./whistle { Voice, Whistle }
+
+// Records a stretch in which hot, dry whistles are played from a steady supply.
+fn hold(edit log: Logbook, open: [Note], ticks: Int, supply: Pressure = 1000) {
+  flow = share(supply, open, Refit())
+  hot = Whistle { warmth: 10_000, water: 0 }
+  var voices = List.filled(note_count, Voice.shut)
+  for note in open { voices[note] = hot.voice(note, flow.pressures[note]) }
+  for _ in 0..ticks { log.record(Tick { supply, flow, voices, blown_off: 0 }) }
+}
+
+test "a log is empty until the first note, and a long silence is cut short" {
+  var log = Logbook()
+  hold(edit log, [], 500)
+  expect log.is_empty() and log.worst_fault() is none and log.percent_judged(:in_tune) == 0
+  hold(edit log, [5], 30)
+  hold(edit log, [], 5000)
+  hold(edit log, [5], 10)
+  expect log.strokes.map(stroke => (stroke.start, stroke.end)) == [(0, 30), (230, 240)]
+}
+
+test "a note is split where its verdict changes, and each part is counted" {
+  var log = Logbook()
+  hold(edit log, [0], 50)
+  hold(edit log, [0], 30, supply: 500)
+  hold(edit log, [0], 20, supply: 300)
+  expect log.strokes.map(stroke => stroke.verdict) == [:in_tune, :sagging, :choked]
+  expect Verdict.all.map(verdict => log.percent_judged(verdict)) == [50, 0, 30, 0, 20]
+  expect log.worst_fault() == :sagging
+  expect log.readings.map(reading => reading.pressure) == [1000, 1000, 1000, 500, 300]
+}
+
+test "a chord that's played twice is one chord, with the shortfall of both times" {
+  var log = Logbook()
+  hold(edit log, [0, 4, 12], 10)
+  hold(edit log, [], 10)
+  hold(edit log, [12, 0, 4], 20)
+  [chord] = log.biggest_chords() else panic("there should be one chord")
+
+  // flow.tests works this chord out by hand. It gets 229 units a tick, and goes 4 + 5 short.
+  expect chord.shortfalls.of_pipe(:main) == 120 and chord.shortfalls.of_pipe(:bass) == 150
+  expect chord.shortfalls.bottleneck() == :bass and chord.percent_short() == 3
+}
+
+test "the biggest chords come first, without pairs or shapes that fingers passed through" {
+  var log = Logbook()
+  hold(edit log, [0, 4], 100)
+  hold(edit log, [0, 4, 7], 10)
+  hold(edit log, [2, 5, 9], 100)
+  hold(edit log, [24, 26, 28, 31], 8)
+  hold(edit log, [0, 1, 2, 3, 4], 7)
+  expect log.biggest_chords().map(chord => chord.notes) == [[24, 26, 28, 31], [2, 5, 9], [0, 4, 7]]
+}
+
+test "a long performance forgets its early notes, but not their shortfall" {
+  var log = Logbook()
+  hold(edit log, [0, 4, 12], 10)
+  hold(edit log, [9], kept_ticks + 100)
+  expect log.strokes.map(stroke => stroke.note) == [9] and log.readings.size == 451
+  expect log.shortfalls.total() == 90 and log.biggest_chords().size == 1
+}

@@ -1,0 +1,24 @@
+// How a note would strike someone listening from the bank.
+import ./whistle { Voice }
+
+// Nobody expects better of a calliope.
+pub const tolerated_cents = 20
+
+pub table Verdict | label: Str {
+  in_tune         | "In tune"
+  cold            | "Cold and flat"
+  sagging         | "Sagging"
+  sputtering      | "Sputtering"
+  choked          | "Choked"
+}
+
+// A note with several faults is put down to the one that's easiest to hear.
+pub fn judge(voice: Voice) -> Verdict? {
+  match voice {
+    :shut => none
+    :choked(_) => :choked
+    :speaking(tone) if tone.sputter > 0 => :sputtering
+    :speaking(tone) if tone.cents_flat() <= tolerated_cents => :in_tune
+    :speaking(tone) => if tone.chill_cents > tone.sag_cents { :cold } else { :sagging }
+  }
+}
