@@ -1,0 +1,74 @@
+// The brass keyboard, which a mouse, several fingers or a computer's keys can play.
+import ./key_layout { Half }
+import ./rules/notes { Note }
+import ./rules/verdict { judge }
+import ./session
+
+pub fn key_down(event: KeyEvent) {
+  // A Mac doesn't report the keys that are let go while Command is held.
+  if event.meta { session.lift_all() }
+  if event.meta or event.ctrl or event.alt { return }
+  note = key_layout.note_for_code(event.code) else return
+  event.prevent_default()
+  session.press(:key(event.code), note)
+}
+
+pub fn key_up(event: KeyEvent) { session.lift(:key(event.code)) }
+
+pub view Keyboard() {
+  <div class="keyboard" role="group" aria-label="Keyboard">
+    for half in Half.all { <Keys half={half}/> }
+  </div>
+}
+
+view Keys(half: Half) {
+  var pointers_down = Set<Int>()
+
+  fn follow(event: PointerEvent) {
+    if not @pointers_down.has(event.id) { return }
+    match half.note_at(event.x / event.width, event.y / event.height) {
+      some(note) => session.press(:pointer(event.id), note)
+      none => session.lift(:pointer(event.id))
+    }
+  }
+
+  fn let_go(event: PointerEvent) {
+    _ = @pointers_down.swap_remove(event.id)
+    session.lift(:pointer(event.id))
+  }
+
+  <div
+    class="half {half.name}"
+    style.flex-grow={half.white_keys()}
+    on.pointerdown={
+      if event.button == 0 { @pointers_down.add(event.id) }
+      follow(event)
+    }
+    on.pointermove={follow(event)}
+    on.pointerup={let_go(event)}
+    on.pointercancel={let_go(event)}
+    on.contextmenu.prevent={}
+  >
+    for note in half.notes() { <Key half={half} note={note}/> }
+  </div>
+}
+
+view Key(half: Half, note: Note) {
+  live span = half.span(note)
+  live verdict = judge(session.latest.voices[note])
+
+  // A click that no pointer made comes from a screen reader.
+  <button
+    class="plain key"
+    class.sharp={notes.is_sharp(note)}
+    data-verdict={@verdict?.name}
+    aria-label={notes.name(note)}
+    tabindex="-1"
+    style.left="{@span.0 * 100.0}%"
+    style.width="{@span.1 * 100.0}%"
+    on.click={if event.click_count == 0 { session.tap(note) }}
+  >
+    <span class="cap">{key_layout.cap(note)}</span>
+    if not notes.is_sharp(note) { <small>{notes.name(note)}</small> }
+  </button>
+}

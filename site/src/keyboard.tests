@@ -1,0 +1,63 @@
+import test_tabs { css, open_tab, wait }
+import ./helpers { keys_down }
+
+with test_tabs
+
+test "a computer's keys hold a chord, and each lets go by itself" {
+  tab = open_tab("/")
+  for key in ["z", "2", "]"] { tab.key_down(key) }
+  wait(300ms)
+  expect keys_down(tab) == ["Z", "2", "]"]
+  tab.key_up("2")
+  wait(50ms)
+  expect keys_down(tab) == ["Z", "]"]
+}
+
+test "a browser's shortcut plays nothing" {
+  tab = open_tab("/")
+  tab.press("ctrl+c")
+  wait(50ms)
+  expect keys_down(tab) == []
+  tab.press("c")
+  wait(50ms)
+  expect keys_down(tab) == ["C"]
+}
+
+test "a held key is let go when the player leaves the tab" {
+  tab = open_tab("/")
+  tab.key_down("z")
+  wait(200ms)
+  tab.hide()
+  tab.show()
+  wait(200ms)
+  expect keys_down(tab) == []
+}
+
+test "the mouse slides from key to key, into the other half, and plays nothing once it's up" {
+  tab = open_tab("/")
+  lower = css(".half.lower")
+  width = tab.bounding_box(lower).width
+  tab.point_at(lower, width * 0.05, 110.0)
+  tab.pointer_down()
+  for (x, y, key) in [(0.05, 110.0, "Z"), (0.1, 20.0, "S"), (1.05, 110.0, "R")] {
+    tab.point_at(lower, width * x, y)
+    wait(200ms)
+    expect keys_down(tab) == [key]
+  }
+
+  tab.pointer_up()
+  tab.point_at(lower, width * 0.5, 110.0)
+  wait(50ms)
+  expect keys_down(tab) == []
+}
+
+test "several fingers hold a chord, which ends if the touch is interrupted" {
+  tab = open_tab("/")
+  tab.finger_down("C4", 20.0, 110.0)
+  tab.finger_down("G5", 20.0, 110.0, finger: 2)
+  wait(200ms)
+  expect keys_down(tab) == ["Z", "T"]
+  tab.cancel_touch()
+  wait(50ms)
+  expect keys_down(tab) == []
+}
