@@ -33,7 +33,28 @@ main {
   padding: 0;
 }
 
-.stage { flex: 1; }
+.stage {
+  position: relative;
+  flex: 1;
+  min-height: 280px;
+  container-type: size;
+  overflow: hidden;
+  background: #11122e;
+}
+
+.stage > header {
+  position: absolute;
+  inset: 14px 12px auto;
+  text-align: center;
+}
+
+h1 {
+  margin: 0;
+  color: var(--brass);
+  font: 700 clamp(1.3rem, 3vw, 2.4rem) / 1.15 var(--font-heading);
+  letter-spacing: 0.02em;
+  text-shadow: 0 2px 0 #5a1512, 0 3px 14px #000a;
+}
 
 .console {
   display: grid;

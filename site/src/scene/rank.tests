@@ -1,0 +1,38 @@
+import test_tabs { BrowserTab, css, open_tab, wait }
+
+with test_tabs
+
+fn figure(tab: BrowserTab, selector: Str, attribute: Str) -> F64 {
+  tab.attribute(css(selector), attribute)?.to_float() else panic("that isn't a number")
+}
+
+test "each open whistle shows the pressure that reaches it" {
+  tab = open_tab("/")
+  expect tab.texts(css(".reading")) == []
+  for key in ["z", "c", "q"] { tab.key_down(key) }
+  wait(50ms)
+
+  // From 84.9 psi, C4 takes 76 units, which costs E4 0.8 psi in the main and 4.0 in the branch. E4
+  // takes 65 more, and the 141 in the main cost C5 2.7 psi.
+  expect tab.texts(css(".reading")) == ["84", "80", "82"]
+}
+
+test "steam is drawn in just the pipes that feed an open whistle" {
+  tab = open_tab("/")
+  tab.key_down("y")
+  wait(50ms)
+  expect tab.texts(css(".pipe:has(.steam) text"))
+    == ["Main", "Midship run", "Aft run", "Alto branch"]
+}
+
+test "idle whistles turn blue and fill with water, while one that's played stays bright and dry" {
+  tab = open_tab("/")
+  tab.set_frame_rate(5)
+  tab.key_down("q")
+  wait(15s)
+  expect figure(tab, "[data-note=C5] .chill", "opacity") < 0.05
+  expect figure(tab, "[data-note=D5] .chill", "opacity") > 0.6
+  expect figure(tab, "[data-note=C5] .water", "height") == 0.0
+  expect figure(tab, "[data-note=D5] .water", "height") > 6.0
+  expect tab.count(css(".water.wet")) == 31
+}
