@@ -25,8 +25,8 @@
 body { background: var(--mahogany); }
 
 main {
-  display: flex;
-  flex-direction: column;
+  display: grid;
+  grid-template: minmax(200px, 1fr) auto / minmax(0, 1fr);
   min-height: 100dvh;
   max-width: none;
   margin: 0;
@@ -35,8 +35,6 @@ main {
 
 .stage {
   position: relative;
-  flex: 1;
-  min-height: 280px;
   container-type: size;
   overflow: hidden;
   background: #11122e;

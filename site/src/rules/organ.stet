@@ -8,7 +8,7 @@ import ./units { Pressure, Units }
 import ./whistle { Voice, Whistle }
 
 const starting_pressure = 850
-const starting_warmth = 6500
+const starting_warmth = 8500
 const ticks_to_drain = 120
 
 pub type Organ {

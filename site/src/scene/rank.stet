@@ -3,12 +3,15 @@ import ../rules/notes { Note, note_count }
 import ../rules/pipes { Pipe }
 import ../rules/units { psi }
 import ../rules/verdict { judge }
-import ../rules/whistle { full_cup, full_warmth }
+import ../rules/whistle { full_cup }
 import ../session
 import ./places { manifold_y, mouth_y }
 
 // A pipe is drawn at its reddest when it loses this much pressure.
-const reddest_loss = 150.0
+const reddest_loss = 250.0
+
+// A whistle is drawn at its bluest when the cold has made it this flat.
+const bluest_cents = 50.0
 
 pub view Rank() {
   for note in 0..note_count { <Whistle note={note}/> }
@@ -19,7 +22,7 @@ pub view Rank() {
 view Whistle(note: Note) {
   live state = session.organ.whistles[note]
   live verdict = judge(session.latest.voices[note])
-  live chill = (1.0 - F64(@state.warmth) / F64(full_warmth)).round_to(2)
+  live chill = min(1.0, F64(@state.chill_cents()) / bluest_cents)
   live water = F64(@state.water * 26 / full_cup)
   live half = places.bell_width(note) / 2.0
   live top = places.bell_top(note)
@@ -61,7 +64,7 @@ view Whistle(note: Note) {
 
 view PipeRun(pipe: Pipe) {
   live load = session.latest.flow.loads[Int(pipe)]
-  live strain = min(1.0, F64(session.organ.refit.loss(pipe, @load)) / reddest_loss / 2.0)
+  live strain = min(1.0, F64(session.organ.refit.loss(pipe, @load)) / reddest_loss)
   live path = places.path(pipe)
   live label = places.label_place(pipe)
 

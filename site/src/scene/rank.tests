@@ -29,7 +29,7 @@ test "idle whistles turn blue and fill with water, while one that's played stays
   tab = open_tab("/")
   tab.set_frame_rate(5)
   tab.key_down("q")
-  wait(15s)
+  wait(22s)
   expect figure(tab, "[data-note=C5] .chill", "opacity") < 0.05
   expect figure(tab, "[data-note=D5] .chill", "opacity") > 0.6
   expect figure(tab, "[data-note=C5] .water", "height") == 0.0

@@ -1,9 +1,12 @@
 // The picture of the organ on the boat's top deck.
+import ./boiler_room { BoilerRoom }
 import ./places { height, width }
 import ./rank { Rank }
+import ./river { River }
 
 pub view Scene() {
   <div class="scene">
+    <River/>
     <svg
       viewBox="0 0 {width} {height}"
       role="img"
@@ -11,9 +14,16 @@ pub view Scene() {
     >
       <defs>
         <Metal id="brass" dark="#7a4a12" middle="#e9b54c" bright="#fff3c0"/>
-        <Metal id="cold-brass" dark="#1f3550" middle="#5d8fb4" bright="#d5efff"/>
+        <Metal id="cold-brass" dark="#16295a" middle="#4c86cf" bright="#cfeaff"/>
+        <Metal id="enamel" dark="#35090a" middle="#92211e" bright="#cc4a3a"/>
+        <Metal id="iron" dark="#0b0a10" middle="#26232e" bright="#55505f"/>
+        <radialGradient id="firelight">
+          <stop offset="0" stop-color="#ff9a3c" stop-opacity="0.7"/>
+          <stop offset="1" stop-color="#ff5a1e" stop-opacity="0"/>
+        </radialGradient>
       </defs>
       <Rank/>
+      <BoilerRoom/>
     </svg>
   </div>
 }

@@ -1,0 +1,14 @@
+import test_tabs { css, open_tab, wait }
+
+expect needle_degrees(0) == -135.0 and needle_degrees(500) == 0.0 and needle_degrees(1000) == 135.0
+
+test "the gauge starts at 85 psi, and falls under a chord" with test_tabs {
+  tab = open_tab("/")
+  expect tab.texts(css(".gauge .figure")) == ["85"]
+  expect tab.attribute(css(".needle"), "transform") == "rotate(94.5)"
+  for key in ["z", "c", "q"] { tab.key_down(key) }
+  wait(1s)
+
+  // The chord takes about 190 units a tick, and a psi is 5,000 units.
+  expect tab.texts(css(".gauge .figure")) == ["81"]
+}
