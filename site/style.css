@@ -62,3 +62,13 @@ h1 {
   border-top: 3px solid #b98a3a;
   background: linear-gradient(#3d1f15, var(--mahogany));
 }
+
+.advice {
+  width: fit-content;
+  margin: 6px auto 0;
+  padding: 3px 14px;
+  border-radius: 14px;
+  background: #0c0e29b3;
+  color: var(--cream);
+  font: italic 1.05rem / 1.35 var(--font-heading);
+}

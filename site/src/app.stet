@@ -1,12 +1,40 @@
+import widgets/shortcuts { Command }
+import ./controls { Controls, Ledger }
 import ./keyboard { Keyboard }
+import ./rules/advice { advise }
 import ./scene/scene { Scene }
+import ./session
+
+type Order = stoke | drain
+
+const commands: List<Command<Order>> = [
+  Command { id: :stoke, label: "Stoke the fire", keys: "up" },
+  Command { id: :drain, label: "Drain the whistles", keys: "down" },
+]
+
+var listener = shortcuts.Listener()
+
+fn key_down(event: KeyEvent) {
+  match @listener.press(event, commands) {
+    some(:stoke) => session.stoke()
+    some(:drain) => session.drain()
+    none => keyboard.key_down(event)
+  }
+}
 
 view Page() {
-  <main class="dark" on.keydown={keyboard.key_down(event)} on.keyup={keyboard.key_up(event)}>
+  <main class="dark" on.keydown={key_down(event)} on.keyup={keyboard.key_up(event)}>
     <div class="stage">
       <Scene/>
-      <header><h1>"The Riverboat Steam Organ"</h1></header>
+      <header>
+        <h1>"The Riverboat Steam Organ"</h1>
+        <p class="advice" role="status">{advise(session.organ).text}</p>
+      </header>
     </div>
-    <div class="console"><Keyboard/></div>
+    <div class="console">
+      <Controls/>
+      <Keyboard/>
+      <Ledger/>
+    </div>
   </main>
 }

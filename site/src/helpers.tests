@@ -1,4 +1,18 @@
-import test_tabs { BrowserTab, css }
+import test_tabs { BrowserTab, css, wait }
 
 // The names of the keys that are down, from the lowest up.
 pub fn keys_down(tab: BrowserTab) -> List<Text> { tab.texts(css(".key[data-verdict] .cap")) }
+
+pub fn numbers(tab: BrowserTab, selector: Str) -> List<Int> {
+  tab.texts(css(selector)).map(text => text.replace(",", "").to_int() else panic("not a number"))
+}
+
+pub fn gauge(tab: BrowserTab) -> Int { numbers(tab, ".gauge .figure")[0] }
+
+pub fn advice(tab: BrowserTab) -> Text { tab.texts(css(".advice")).join("") }
+
+pub fn hold_for(tab: BrowserTab, keys: Str, time: Duration) {
+  for key in keys.words() { tab.key_down(key) }
+  wait(time)
+  for key in keys.words() { tab.key_up(key) }
+}

@@ -1,0 +1,49 @@
+// The engineer's side of the console.
+import icons { Icon }
+import widgets/shortcuts { KeyCaps }
+import ./session
+
+pub view Controls() {
+  <div class="controls">
+    <div class="row chores">
+      <button
+        class="stoke"
+        aria-label="Stoke"
+        aria-disabled={not session.organ.fire.can_stoke()}
+        on.click={session.stoke()}
+      >
+        <Icon name={icons.flame}/>
+        "Stoke"
+        <KeyCaps keys="up"/>
+      </button>
+      <button
+        class="drain"
+        aria-label="Drain"
+        aria-disabled={session.organ.is_draining()}
+        on.click={session.drain()}
+      >
+        <Icon name={icons.droplets}/>
+        "Drain"
+        <KeyCaps keys="down"/>
+      </button>
+    </div>
+  </div>
+}
+
+pub view Ledger() {
+  live boiler = session.organ.boiler
+
+  <p class="ledger">
+    <Entry amount={@boiler.made} label="units of steam made"/>
+    " = "
+    <Entry amount={@boiler.stored} label="stored"/>
+    " + "
+    <Entry amount={@boiler.vented} label="vented"/>
+    " + "
+    <Entry amount={@boiler.condensed} label="condensed"/>
+  </p>
+}
+
+view Entry(amount: Int, label: Str) {
+  <span><b>{amount.with_commas()}</b> " {label}"</span>
+}
