@@ -1,9 +1,12 @@
 import widgets/shortcuts { Command }
+import ./audio/web_audio { Speakers, WebAudio }
 import ./controls { Controls, Ledger }
 import ./keyboard { Keyboard }
 import ./rules/advice { advise }
 import ./scene/scene { Scene }
 import ./session
+
+with Speakers = WebAudio {}
 
 type Order = stoke | drain
 
@@ -15,6 +18,7 @@ const commands: List<Command<Order>> = [
 var listener = shortcuts.Listener()
 
 fn key_down(event: KeyEvent) {
+  Speakers.wake()
   match @listener.press(event, commands) {
     some(:stoke) => session.stoke()
     some(:drain) => session.drain()
@@ -23,7 +27,13 @@ fn key_down(event: KeyEvent) {
 }
 
 view Page() {
-  <main class="dark" on.keydown={key_down(event)} on.keyup={keyboard.key_up(event)}>
+  <main
+    class="dark"
+    on.keydown={key_down(event)}
+    on.keyup={keyboard.key_up(event)}
+    on.pointerdown={Speakers.wake()}
+    on.pointerup={Speakers.wake()}
+  >
     <div class="stage">
       <Scene/>
       <header>

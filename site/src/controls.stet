@@ -1,6 +1,7 @@
 // The engineer's side of the console.
 import icons { Icon }
 import widgets/shortcuts { KeyCaps }
+import ./audio/speaker { Volume }
 import ./session
 
 pub view Controls() {
@@ -27,6 +28,7 @@ pub view Controls() {
         <KeyCaps keys="down"/>
       </button>
     </div>
+    <div class="row end"><Volume/></div>
   </div>
 }
 

@@ -1,7 +1,8 @@
 import test_tabs { css, open_tab, wait }
-import ./helpers { advice, gauge, hold_for, numbers }
+import ./audio/web_audio { Speakers }
+import ./helpers { FakeSpeakers, advice, gauge, hold_for, numbers }
 
-with test_tabs
+with test_tabs, Speakers = FakeSpeakers {}
 
 test "the ledger starts with 85 psi in store, and a note moves steam from stored to vented" {
   tab = open_tab("/")

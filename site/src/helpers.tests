@@ -1,4 +1,13 @@
 import test_tabs { BrowserTab, css, wait }
+import ./audio/synth { Cue }
+import ./audio/web_audio { Speakers }
+
+pub data FakeSpeakers { is_working: Bool = true }
+
+pub FakeSpeakers is Speakers {
+  fn wake(self) {}
+  fn play(self, _cue: Cue, _gain: F64) -> Bool { @is_working }
+}
 
 // The names of the keys that are down, from the lowest up.
 pub fn keys_down(tab: BrowserTab) -> List<Text> { tab.texts(css(".key[data-verdict] .cap")) }

@@ -1,7 +1,8 @@
 import test_tabs { css, open_tab, wait }
-import ./helpers { keys_down }
+import ./audio/web_audio { Speakers }
+import ./helpers { FakeSpeakers, keys_down }
 
-with test_tabs
+with test_tabs, Speakers = FakeSpeakers {}
 
 test "a computer's keys hold a chord, and each lets go by itself" {
   tab = open_tab("/")

@@ -1,5 +1,6 @@
 // Makes the organ's sound, a block of samples at a time. It runs on the browser's audio thread.
 import ../rules/notes { Note, note_count }
+import ../rules/organ { Organ, Tick }
 import ../rules/whistle { Voice }
 import ./signal { BandPass, Echo, Noise, easing, limit }
 import ./whistle_sound { WhistleSound }
@@ -15,6 +16,15 @@ pub data Cue {
   is_draining: Bool = false,
   is_blowing_off: Bool = false,
   is_stoking: Bool = false,
+}
+
+pub fn Cue.of_organ(organ: Organ, tick: Tick) -> Cue {
+  Cue {
+    voices: tick.voices,
+    is_draining: organ.is_draining(),
+    is_blowing_off: tick.blown_off > 0,
+    is_stoking: organ.fire.is_door_open(),
+  }
 }
 
 // A band of noise that fades in and out.

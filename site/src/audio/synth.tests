@@ -83,3 +83,16 @@ test "every whistle at once stays in range, at any sample rate" {
   cue = Cue { voices: List.filled(note_count, loudest), is_draining: true, is_blowing_off: true }
   expect listen(edit synth, cue, 0.1).all(sample => sample.abs() < 0.99)
 }
+
+test "a cue carries the organ's voices and its chores" {
+  var organ = Organ()
+  organ.drain()
+  tick = organ.tick([3])
+  drained = Cue.of_organ(organ, tick)
+  expect drained.voices[3] is :speaking(_) and drained.voices.count(voice => voice != :shut) == 1
+  expect drained.is_draining and not drained.is_stoking and not drained.is_blowing_off
+
+  organ.stoke()
+  stoked = Cue.of_organ(organ, Tick { ..tick, blown_off: 5 })
+  expect stoked.is_stoking and stoked.is_blowing_off
+}

@@ -1,11 +1,11 @@
 // The sound of one whistle: a hollow tone, with the rush of steam around it.
+import math { tau }
 import ../rules/notes { Note, note_count }
 import ../rules/units { Pressure, top_pressure }
 import ../rules/whistle { Tone, Voice, full_cup, harmless_water }
 import ./signal { BandPass, Noise, easing }
-import math { tau }
 
-const loudest = 0.17
+const loudest = 0.22
 const inaudible = 0.00001
 
 // A whistle slides up to its pitch as the valve opens, and falls away as it shuts.

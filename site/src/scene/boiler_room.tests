@@ -1,8 +1,11 @@
 import test_tabs { css, open_tab, wait }
+import ../audio/web_audio { Speakers }
+import ../helpers { FakeSpeakers }
 
 expect needle_degrees(0) == -135.0 and needle_degrees(500) == 0.0 and needle_degrees(1000) == 135.0
 
-test "the gauge starts at 85 psi, and falls under a chord" with test_tabs {
+test "the gauge starts at 85 psi, and falls under a chord"
+    with test_tabs, Speakers = FakeSpeakers {} {
   tab = open_tab("/")
   expect tab.texts(css(".gauge .figure")) == ["85"]
   expect tab.attribute(css(".needle"), "transform") == "rotate(94.5)"

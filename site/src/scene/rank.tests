@@ -1,6 +1,8 @@
 import test_tabs { BrowserTab, css, open_tab, wait }
+import ../audio/web_audio { Speakers }
+import ../helpers { FakeSpeakers }
 
-with test_tabs
+with test_tabs, Speakers = FakeSpeakers {}
 
 fn figure(tab: BrowserTab, selector: Str, attribute: Str) -> F64 {
   tab.attribute(css(selector), attribute)?.to_float() else panic("that isn't a number")
