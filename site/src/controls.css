@@ -10,6 +10,6 @@
 .ledger span { white-space: nowrap; }
 .ledger b { color: var(--cream); font-weight: 600; font-variant-numeric: tabular-nums; }
 
-@media (hover: none) {
+@media (pointer: coarse) {
   button :global(kbd) { display: none; }
 }

@@ -57,7 +57,7 @@
 .cap { font-weight: 700; font-size: 0.9rem; }
 .key small { padding-bottom: 3px; font-size: 0.68rem; color: #5d4324; }
 
-@media (hover: none) {
+@media (pointer: coarse) {
   .cap { display: none; }
 }
 

@@ -15,7 +15,7 @@
 .wire { fill: none; stroke: #0d0a18; stroke-width: 1.2; }
 .lantern { fill: #ffe2a0; stroke: #ffc86430; stroke-width: 9; paint-order: stroke; }
 
-@keyframes drift { to { transform: translateX(-1200px); } }
+@keyframes drift { from { transform: translateX(-1200px); } }
 
 @media (prefers-reduced-motion: reduce) {
   .bank, .ripples { animation: none; }

@@ -1,12 +1,14 @@
 // The picture of the organ on the boat's top deck.
 import ./boiler_room { BoilerRoom }
 import ./places { height, width }
+import ./plumes { Plumes }
 import ./rank { Rank }
 import ./river { River }
 
 pub view Scene() {
   <div class="scene">
     <River/>
+    <Plumes/>
     <svg
       viewBox="0 0 {width} {height}"
       role="img"

@@ -1,0 +1,1 @@
+canvas { position: absolute; bottom: 0; left: 0; max-width: none; }
