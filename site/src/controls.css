@@ -4,6 +4,7 @@
 .chores button { min-height: 44px; padding-inline: 16px; color: #fff7e6; font-size: 1rem; font-weight: 700; }
 .chores .stoke { border-color: #e2764a; background: linear-gradient(#bb401f, #862411); }
 .chores .drain { border-color: #4fae9c; background: linear-gradient(#1f7a6e, #135049); }
+button :global(kbd) { border-color: #fff4; background: none; color: inherit; }
 .chores [aria-disabled="true"] { opacity: 0.55; }
 
 .ledger { margin: 0; color: #bfa67c; font-size: 0.82rem; text-align: center; }

@@ -2,6 +2,7 @@
 import icons { Icon }
 import widgets/shortcuts { KeyCaps }
 import ./audio/speaker { Volume }
+import ./rolls { Rolls }
 import ./session
 
 pub view Controls() {
@@ -28,6 +29,7 @@ pub view Controls() {
         <KeyCaps keys="down"/>
       </button>
     </div>
+    <Rolls/>
     <div class="row end"><Volume/></div>
   </div>
 }

@@ -2,6 +2,8 @@
 import ./rules/hands { Finger, Hands }
 import ./rules/notes { Note }
 import ./rules/organ { Organ, Tick }
+import ./rules/roll { Roll }
+import ./rules/tunes { Tune }
 import ./rules/units { ticks_per_second }
 
 const ms_per_tick = 1000.0 / F64(ticks_per_second)
@@ -12,6 +14,11 @@ const longest_frame_ms = 250.0
 pub var organ = Organ()
 pub var latest = first_tick()
 var hands = Hands()
+
+// The roll that's playing, and how many ticks of it have gone by.
+pub var roll: Roll? = none
+pub var roll_position = 0
+pub var title = ""
 
 fn first_tick() -> Tick {
   var unplayed = Organ()
@@ -26,6 +33,14 @@ pub fn lift_all() { @hands = Hands() }
 pub fn stoke() { @organ.stoke() }
 pub fn drain() { @organ.drain() }
 
+pub fn play_tune(tune: Tune) {
+  @roll = tune.roll()
+  @roll_position = 0
+  @title = tune.title
+}
+
+pub fn stop_roll() { @roll = none }
+
 task run_organ {
   var simulated_until = await Window.next_frame()
   loop {
@@ -38,7 +53,14 @@ task run_organ {
   }
 }
 
-fn tick() { @latest = @organ.tick(@hands.tick()) }
+fn tick() {
+  punched = @roll?.open_at(@roll_position) else []
+  @latest = @organ.tick(@hands.tick() + punched)
+  if @roll?.ticks is some(length) {
+    @roll_position += 1
+    if @roll_position >= length { stop_roll() }
+  }
+}
 
 // A key that's let go in another window is never reported.
 task release_keys {
