@@ -22,31 +22,17 @@ pub view Keyboard() {
 }
 
 view Keys(half: Half) {
-  var pointers_down = Set<Int>()
-
-  fn follow(event: PointerEvent) {
-    if not @pointers_down.has(event.id) { return }
-    match half.note_at(event.x / event.width, event.y / event.height) {
-      some(note) => session.press(:pointer(event.id), note)
-      none => session.lift(:pointer(event.id))
-    }
-  }
-
-  fn let_go(event: PointerEvent) {
-    _ = @pointers_down.swap_remove(event.id)
-    session.lift(:pointer(event.id))
+  fn note_under(event: PointerEvent) -> Note? {
+    half.note_at(event.x / event.width, event.y / event.height)
   }
 
   <div
     class="half {half.name}"
     style.flex-grow={half.white_keys()}
-    on.pointerdown={
-      if event.button == 0 { @pointers_down.add(event.id) }
-      follow(event)
-    }
-    on.pointermove={follow(event)}
-    on.pointerup={let_go(event)}
-    on.pointercancel={let_go(event)}
+    on.pointerdown={if event.button == 0 { session.press(:pointer(event.id), note_under(event)) }}
+    on.pointermove={session.slide(:pointer(event.id), note_under(event))}
+    on.pointerup={session.lift(:pointer(event.id))}
+    on.pointercancel={session.lift(:pointer(event.id))}
     on.contextmenu.prevent={}
   >
     for note in half.notes() { <Key half={half} note={note}/> }

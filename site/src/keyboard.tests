@@ -62,3 +62,14 @@ test "several fingers hold a chord, which ends if the touch is interrupted" {
   wait(50ms)
   expect keys_down(tab) == []
 }
+
+test "a mouse that was down when the player left the tab plays nothing as it moves on" {
+  tab = open_tab("/")
+  tab.point_at("C4", 20.0, 110.0)
+  tab.pointer_down()
+  tab.hide()
+  tab.show()
+  tab.point_at("E4", 20.0, 110.0)
+  wait(200ms)
+  expect keys_down(tab) == []
+}

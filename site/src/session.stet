@@ -25,7 +25,8 @@ fn first_tick() -> Tick {
   unplayed.tick([])
 }
 
-pub fn press(finger: Finger, note: Note) { @hands.press(finger, note) }
+pub fn press(finger: Finger, note: Note?) { @hands.press(finger, note) }
+pub fn slide(finger: Finger, note: Note?) { @hands.slide(finger, note) }
 pub fn tap(note: Note) { @hands.tap(note) }
 pub fn lift(finger: Finger) { @hands.lift(finger) }
 pub fn lift_all() { @hands = Hands() }

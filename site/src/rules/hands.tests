@@ -20,9 +20,11 @@ test "a note that two fingers hold lasts until both have lifted" {
   expect hands.tick() == []
 }
 
-test "a finger that slides lets go of the note that it left" {
+test "a finger that slides lets go of the note that it left, and one that's up plays nothing" {
   var hands = Hands()
   hands.press(:pointer(1), 0)
-  hands.press(:pointer(1), 2)
+  hands.slide(:pointer(1), none)
+  hands.slide(:pointer(1), 2)
+  hands.slide(:pointer(2), 4)
   expect open_after(edit hands, 11) == [2]
 }
