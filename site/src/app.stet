@@ -2,17 +2,19 @@ import widgets/shortcuts { Command }
 import ./audio/web_audio { Speakers, WebAudio }
 import ./controls { Controls, Ledger }
 import ./keyboard { Keyboard }
+import ./report/report { Report }
 import ./rules/advice { advise }
 import ./scene/scene { Scene }
 import ./session
 
 with Speakers = WebAudio {}
 
-type Order = stoke | drain
+type Order = stoke | drain | read_log
 
 const commands: List<Command<Order>> = [
   Command { id: :stoke, label: "Stoke the fire", keys: "up" },
   Command { id: :drain, label: "Drain the whistles", keys: "down" },
+  Command { id: :read_log, label: "Read the log", keys: "l" },
 ]
 
 var listener = shortcuts.Listener()
@@ -22,6 +24,7 @@ fn key_down(event: KeyEvent) {
   match @listener.press(event, commands) {
     some(:stoke) => session.stoke()
     some(:drain) => session.drain()
+    some(:read_log) => session.open_log()
     none => keyboard.key_down(event)
   }
 }
@@ -46,5 +49,6 @@ view Page() {
       <Keyboard/>
       <Ledger/>
     </div>
+    if session.is_log_open { <Report/> }
   </main>
 }

@@ -30,7 +30,14 @@ pub view Controls() {
       </button>
     </div>
     <Rolls/>
-    <div class="row end"><Volume/></div>
+    <div class="row end">
+      <button class="primary" aria-label="Read the log" on.click={session.open_log()}>
+        <Icon name={icons.book_open}/>
+        "Log"
+        <KeyCaps keys="l"/>
+      </button>
+      <Volume/>
+    </div>
   </div>
 }
 

@@ -17,7 +17,7 @@ test "a roll waits three seconds, and then plays its notes as their holes reach 
   expect (tab.attribute(css(".holes"), "transform") else "").starts_with("translate(-2")
 }
 
-test "the player can join in, and stopping the roll shuts only its own valves" {
+test "the player can join in, and stopping the roll shuts every valve for the log" {
   tab = open_tab("/")
   tab.click("At the River")
   tab.key_down("p")
@@ -25,7 +25,7 @@ test "the player can join in, and stopping the roll shuts only its own valves" {
   expect keys_down(tab) == ["X", "B", "M", "W", "U", "P"]
   tab.click("Stop the roll")
   wait(50ms)
-  expect keys_down(tab) == ["P"] and tab.is_visible("At the River")
+  expect keys_down(tab) == [] and tab.has_text(css("dialog"), "At the River")
 }
 
 test "a roll that's started again begins at the beginning" {
@@ -33,6 +33,7 @@ test "a roll that's started again begins at the beginning" {
   tab.click("At the River")
   wait(4s)
   tab.click("Stop the roll")
+  tab.press("escape")
   tab.click("At the River")
   wait(1s)
   expect keys_down(tab) == []

@@ -1,5 +1,6 @@
 // The state of the page, and the clock that drives it.
 import ./rules/hands { Finger, Hands }
+import ./rules/log { Logbook }
 import ./rules/notes { Note }
 import ./rules/organ { Organ, Tick }
 import ./rules/roll { Roll }
@@ -11,6 +12,8 @@ const ms_per_tick = 1000.0 / F64(ticks_per_second)
 // A hidden tab gets no frames, and the organ doesn't make up for a gap that's longer than this.
 const longest_frame_ms = 250.0
 
+const own_title = "Your own playing"
+
 pub var organ = Organ()
 pub var latest = first_tick()
 var hands = Hands()
@@ -18,7 +21,12 @@ var hands = Hands()
 // The roll that's playing, and how many ticks of it have gone by.
 pub var roll: Roll? = none
 pub var roll_position = 0
-pub var title = ""
+
+// A page of the log is finished when it's read, and the next note or roll begins a new one.
+pub var logbook = Logbook()
+pub var title = own_title
+pub var is_log_finished = true
+pub var is_log_open = false
 
 fn first_tick() -> Tick {
   var unplayed = Organ()
@@ -37,10 +45,31 @@ pub fn drain() { @organ.drain() }
 pub fn play_tune(tune: Tune) {
   @roll = tune.roll()
   @roll_position = 0
-  @title = tune.title
+  begin_log(tune.title)
 }
 
-pub fn stop_roll() { @roll = none }
+// A roll that's stopped before its first note leaves nothing to read.
+pub fn stop_roll() {
+  @roll = none
+  @is_log_finished = true
+  if not @logbook.is_empty() { open_log() }
+}
+
+fn begin_log(heading: Str) {
+  @logbook = Logbook()
+  @title = heading
+  @is_log_finished = false
+}
+
+// The dialog would swallow the release of any key that's down.
+pub fn open_log() {
+  lift_all()
+  @roll = none
+  @is_log_finished = true
+  @is_log_open = true
+}
+
+pub fn close_log() { @is_log_open = false }
 
 task run_organ {
   var simulated_until = await Window.next_frame()
@@ -55,8 +84,10 @@ task run_organ {
 }
 
 fn tick() {
-  punched = @roll?.open_at(@roll_position) else []
-  @latest = @organ.tick(@hands.tick() + punched)
+  open = @hands.tick() + (@roll?.open_at(@roll_position) else [])
+  @latest = @organ.tick(open)
+  if @is_log_finished and not open.is_empty() { begin_log(own_title) }
+  if not @is_log_finished { @logbook.record(@latest) }
   if @roll?.ticks is some(length) {
     @roll_position += 1
     if @roll_position >= length { stop_roll() }

@@ -33,6 +33,9 @@ text { text-anchor: middle; paint-order: stroke; stroke-linejoin: round; }
 .pipe .steam { stroke: #fff; stroke-width: 3; stroke-linecap: round; stroke-dasharray: 5 13; animation: flow 0.2s linear infinite; }
 .pipe text { fill: #e8d3a6; font: italic 14px var(--font-heading); }
 
+.blamed .outline { stroke: var(--sagging); }
+.blamed text { fill: var(--sagging); font-weight: 700; }
+
 @keyframes flow { to { stroke-dashoffset: -18; } }
 
 @media (prefers-reduced-motion: reduce) {

@@ -13,6 +13,13 @@ const reddest_loss = 250.0
 // A whistle is drawn at its bluest when the cold has made it this flat.
 const bluest_cents = 50.0
 
+// The pipe that the log blamed stays marked until the next performance begins.
+live bottleneck = if session.is_log_finished {
+  session.logbook.shortfalls.bottleneck()
+} else {
+  none
+}
+
 pub view Rank() {
   for note in 0..note_count { <Whistle note={note}/> }
   for pipe in Pipe.all { <PipeRun pipe={pipe}/> }
@@ -68,13 +75,19 @@ view PipeRun(pipe: Pipe) {
   live path = places.path(pipe)
   live label = places.label_place(pipe)
 
-  <g class="pipe {pipe.name}" class.wide={session.organ.refit.wide.has(pipe)}>
+  <g
+    class="pipe {pipe.name}"
+    class.blamed={@bottleneck == pipe}
+    class.wide={session.organ.refit.wide.has(pipe)}
+  >
     <path class="outline" d={@path}/>
     <path class="copper" d={@path}/>
     <path class="strain" d={@path} opacity={@strain.round_to(2)}/>
     <path class="shine" d={@path}/>
     if @load > 0 { <path class="steam" d={@path}/> }
-    <text x={@label.x} y={@label.y}>{pipe.label}</text>
+    <text x={@label.x} y={@label.y}>
+      {pipe.label} if @bottleneck == pipe { " ▲" }
+    </text>
   </g>
 }
 

@@ -1,0 +1,65 @@
+// The engineer's log, which the player reads after a performance.
+import icons { Icon }
+import widgets/dialog { Dialog }
+import ../rules/log { Logbook }
+import ../rules/verdict { Verdict }
+import ../session
+import ./tables { ChordTable, PipeTable }
+
+table remedy(fault: Verdict?) -> Str {
+  some(:cold)       => "Cold brass was the main fault. Draining warms it before a phrase."
+  some(:sagging)    => "Low pressure was the main fault. Stoke in the rests, or thin the chords."
+  some(:sputtering) => "Water was the main fault. Drain the whistles before you begin."
+  some(:choked)     => "Choked whistles were the main fault. Keep the gauge in the green."
+  _                 => "Not a sour note. They'll have heard that in the next county."
+}
+
+pub view Report() {
+  <Dialog class="report" aria-label="The engineer's log" on.close={session.close_log()}>
+    <header>
+      <hgroup>
+        <p>"The engineer's log"</p>
+        <h2>
+          if session.logbook.is_empty() { "A blank page" } else { "{session.title}" }
+        </h2>
+      </hgroup>
+      <button class="ghost icon" aria-label="Close" on.click={session.close_log()}>
+        <Icon name={icons.x}/>
+      </button>
+    </header>
+    if session.logbook.is_empty() {
+      <p>"Play some chords or a roll, and come back to see which pipe starved them."</p>
+    } else {
+      <div class="findings">
+        <Blame log={session.logbook}/>
+        <Tuning log={session.logbook}/>
+      </div>
+      <div class="tables">
+        <PipeTable shortfalls={session.logbook.shortfalls}/>
+        <ChordTable chords={session.logbook.biggest_chords()}/>
+      </div>
+    }
+  </Dialog>
+}
+
+view Blame(log: Logbook) {
+  <section class="blame">
+    if log.shortfalls.bottleneck() is some(pipe) {
+      <h3>"Bottleneck: " <b>{pipe.label}</b></h3>
+      <p>
+        "The pipes left your whistles {log.shortfalls.total().with_commas()} units of steam short,"
+        " and this one accounts for {log.shortfalls.of_pipe(pipe).with_commas()} of them."
+      </p>
+    } else {
+      <h3>"No bottleneck"</h3>
+      <p>"The pipes brought every whistle all that the boiler had. Try a bigger chord."</p>
+    }
+  </section>
+}
+
+view Tuning(log: Logbook) {
+  <section class="tuning">
+    <h3><b>"{log.percent_judged(:in_tune)}%"</b> " in tune"</h3>
+    <p>{remedy(log.worst_fault())}</p>
+  </section>
+}

@@ -1,0 +1,87 @@
+import test_tabs { css, open_tab, role, wait }
+import ../audio/web_audio { Speakers }
+import ../helpers { FakeSpeakers, hold_for, keys_down, numbers }
+
+with test_tabs, Speakers = FakeSpeakers {}
+
+test "the log is blank until something has been played" {
+  tab = open_tab("/")
+  tab.click("Read the log")
+  expect tab.is_visible("A blank page")
+  tab.click("Close")
+  expect tab.count(role(:dialog)) == 0
+}
+
+test "single notes leave no bottleneck and no chords" {
+  tab = open_tab("/")
+  hold_for(tab, "z", 300ms)
+  tab.press("l")
+  expect tab.texts(css(".findings h3")) == ["No bottleneck", "100% in tune"]
+  expect numbers(tab, ".units") == [0, 0, 0, 0, 0, 0, 0] and tab.count(css(".worst")) == 0
+  expect tab.is_visible("No chords yet. Hold three or more keys together.")
+}
+
+test "a chord's shortfall is put down to the pipes that lost the pressure" {
+  tab = open_tab("/")
+  for key in ["z", "c", "b"] { tab.press(key) }
+  wait(300ms)
+  tab.press("l")
+
+  // For each of ten ticks, at about 84.8 psi, E4 wants 69 units. The main cuts that to 68 and the
+  // bass branch to 65. G4 wants 64, which they cut to 62 and then 51. So 17 of 209 go missing.
+  // In the first tick, at 85 psi, the main leaves E4 its 69, and the branch takes all 4.
+  expect numbers(tab, ".units") == [29, 141, 0, 0, 0, 0, 0]
+  expect tab.texts(css(".blame h3")) == ["Bottleneck: Bass branch"]
+  expect tab.has_text(css(".blame"), "170 units of steam short, and this one accounts for 141")
+  expect tab.texts(css(".chords tbody tr")) == ["C4 E4 G4 8% Bass branch"]
+
+  // G4 is left with 68 psi, which is over twenty cents flat.
+  expect tab.texts(css(".tuning h3")) == ["66% in tune"]
+  expect tab.has_text(css(".tuning"), "Low pressure was the main fault.")
+}
+
+test "the log can be read again, until the next note begins a new page" {
+  tab = open_tab("/")
+  hold_for(tab, "z c b", 200ms)
+  expect tab.count(css(".blamed")) == 0
+  tab.press("l")
+  tab.press("escape")
+  wait(1s)
+  expect tab.texts(css(".blamed text")) == ["Bass branch ▲"]
+  tab.press("l")
+  expect tab.texts(css(".blame h3")) == ["Bottleneck: Bass branch"]
+  tab.press("escape")
+  hold_for(tab, "q", 200ms)
+  tab.press("l")
+  expect tab.texts(css(".blame h3")) == ["No bottleneck"]
+}
+
+test "opening the log lets go of the keys, and typing in it plays nothing" {
+  tab = open_tab("/")
+  tab.key_down("z")
+  wait(200ms)
+  tab.press("l")
+  tab.key_down("x")
+  wait(50ms)
+  expect keys_down(tab) == []
+}
+
+test "the log opens by itself when a roll ends, but not if it's stopped before a note" {
+  set_time_limit(120s)
+  tab = open_tab("/")
+  tab.set_frame_rate(5)
+  tab.click("Daisy Bell")
+  wait(1s)
+  tab.click("Stop the roll")
+  expect tab.count(role(:dialog)) == 0
+  tab.click("Daisy Bell")
+  wait(37s)
+  expect tab.count(role(:dialog)) == 0
+  wait(1s)
+  expect tab.texts(css("dialog h2")) == ["Daisy Bell"]
+  expect tab.texts(css(".blame h3")) == ["Bottleneck: Aft run"]
+
+  // The tune has two chords of six notes. The last finds the boiler lower, and so asks for less.
+  expect tab.texts(css(".chords tbody td:first-child"))[..2]
+    == ["G4 D5 F5 G5 B5 D6", "C4 C5 E5 G5 C6 E6"]
+}
