@@ -4,6 +4,7 @@ import widgets/dialog { Dialog }
 import ../rules/log { Logbook }
 import ../rules/verdict { Verdict }
 import ../session
+import ./chart { Chart }
 import ./tables { ChordTable, PipeTable }
 
 table remedy(fault: Verdict?) -> Str {
@@ -34,6 +35,7 @@ pub view Report() {
         <Blame log={session.logbook}/>
         <Tuning log={session.logbook}/>
       </div>
+      <Chart log={session.logbook}/>
       <div class="tables">
         <PipeTable shortfalls={session.logbook.shortfalls}/>
         <ChordTable chords={session.logbook.biggest_chords()}/>
