@@ -3,6 +3,7 @@ import ./rules/hands { Finger, Hands }
 import ./rules/log { Logbook }
 import ./rules/notes { Note }
 import ./rules/organ { Organ, Tick }
+import ./rules/pipes { Pipe }
 import ./rules/roll { Roll }
 import ./rules/tunes { Tune }
 import ./rules/units { ticks_per_second }
@@ -25,6 +26,7 @@ pub var roll_position = 0
 // A page of the log is finished when it's read, and the next note or roll begins a new one.
 pub var logbook = Logbook()
 pub var title = own_title
+pub var score_to_beat: Int? = none
 pub var is_log_finished = true
 pub var is_log_open = false
 
@@ -42,10 +44,22 @@ pub fn lift_all() { @hands = Hands() }
 pub fn stoke() { @organ.stoke() }
 pub fn drain() { @organ.drain() }
 
-pub fn play_tune(tune: Tune) {
-  @roll = tune.roll()
+pub fn toggle_width(pipe: Pipe) { @organ.toggle_width(pipe) }
+
+pub fn play_tune(tune: Tune) { play_roll(tune.roll(), tune.title) }
+
+// Plays the log's notes over, so that a change to the pipes can be heard.
+pub fn play_again() {
+  score = @logbook.percent_judged(:in_tune)
+  close_log()
+  play_roll(@logbook.to_roll(), copy @title)
+  @score_to_beat = score
+}
+
+fn play_roll(take punched: Roll, heading: Str) {
+  @roll = punched
   @roll_position = 0
-  begin_log(tune.title)
+  begin_log(heading)
 }
 
 // A roll that's stopped before its first note leaves nothing to read.
@@ -58,6 +72,7 @@ pub fn stop_roll() {
 fn begin_log(heading: Str) {
   @logbook = Logbook()
   @title = heading
+  @score_to_beat = none
   @is_log_finished = false
 }
 

@@ -9,6 +9,9 @@ h2 { margin: 0; color: var(--cream); font-size: 1.6rem; }
 .blame b { color: var(--sagging); }
 .tuning b { color: var(--in-tune); }
 
+footer { display: flex; flex-wrap: wrap; align-items: center; justify-content: space-between; gap: 8px 20px; }
+.spare { margin: 0; color: #d9c7a3; font-size: 0.9rem; }
+
 @media (max-width: 640px) {
   .report { padding: 14px; }
 }

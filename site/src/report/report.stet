@@ -2,6 +2,7 @@
 import icons { Icon }
 import widgets/dialog { Dialog }
 import ../rules/log { Logbook }
+import ../rules/pipes { Refit, most_wide_pipes }
 import ../rules/verdict { Verdict }
 import ../session
 import ./chart { Chart }
@@ -13,6 +14,15 @@ table remedy(fault: Verdict?) -> Str {
   some(:sputtering) => "Water was the main fault. Drain the whistles before you begin."
   some(:choked)     => "Choked whistles were the main fault. Keep the gauge in the green."
   _                 => "Not a sour note. They'll have heard that in the next county."
+}
+
+fn spare_bore(refit: Refit) -> Text {
+  spare = most_wide_pipes - refit.wide.size
+  if spare == 0 {
+    return "All the wide bore is in use. Untick one pipe to widen another."
+  }
+
+  "There's wide bore for {spare.with_noun("more pipe", "more pipes")}. A wide pipe loses a quarter as much pressure."
 }
 
 pub view Report() {
@@ -40,6 +50,13 @@ pub view Report() {
         <PipeTable shortfalls={session.logbook.shortfalls}/>
         <ChordTable chords={session.logbook.biggest_chords()}/>
       </div>
+      <footer>
+        <p class="spare">{spare_bore(session.organ.refit)}</p>
+        <button class="primary" on.click={session.play_again()}>
+          <Icon name={icons.rotate_ccw}/>
+          "Play these notes again"
+        </button>
+      </footer>
     }
   </Dialog>
 }
@@ -61,7 +78,11 @@ view Blame(log: Logbook) {
 
 view Tuning(log: Logbook) {
   <section class="tuning">
-    <h3><b>"{log.percent_judged(:in_tune)}%"</b> " in tune"</h3>
+    <h3>
+      <b>"{log.percent_judged(:in_tune)}%"</b>
+      " in tune"
+      if session.score_to_beat is some(score) { <small>" ({score}% last time)"</small> }
+    </h3>
     <p>{remedy(log.worst_fault())}</p>
   </section>
 }

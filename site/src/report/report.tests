@@ -85,3 +85,36 @@ test "the log opens by itself when a roll ends, but not if it's stopped before a
   expect tab.texts(css(".chords tbody td:first-child"))[..2]
     == ["G4 D5 F5 G5 B5 D6", "C4 C5 E5 G5 C6 E6"]
 }
+
+test "widening the bottleneck brings the same chord into tune when it's played again" {
+  tab = open_tab("/")
+  for key in ["z", "c", "b"] { tab.press(key) }
+  wait(300ms)
+  tab.press("l")
+  tab.click("Widen the Bass branch")
+  expect numbers(tab, ".units") == [29, 141, 0, 0, 0, 0, 0]
+  tab.click("Play these notes again")
+  expect tab.texts(css(".pipe.wide text")) == ["Bass branch"]
+  wait(3050ms)
+  expect keys_down(tab) == ["Z", "C", "B"]
+  wait(1s)
+  expect tab.texts(css(".tuning h3")) == ["100% in tune (66% last time)"]
+
+  tab.press("escape")
+  hold_for(tab, "z", 200ms)
+  tab.press("l")
+  expect tab.texts(css(".tuning h3")) == ["100% in tune"]
+}
+
+test "a third pipe can be widened only by giving up one of the other two" {
+  tab = open_tab("/")
+  hold_for(tab, "z", 200ms)
+  tab.press("l")
+  tab.click("Widen the Main")
+  expect tab.has_text(css(".spare"), "for 1 more pipe.")
+  tab.click("Widen the Aft run")
+  expect tab.is_disabled("Widen the Bass branch") and tab.has_text(css(".spare"), "is in use")
+  tab.click("Widen the Main")
+  tab.click("Widen the Bass branch")
+  expect tab.texts(css(".pipe.wide text")) == ["Bass branch", "Aft run"]
+}

@@ -5,6 +5,7 @@ import ../rules/bottleneck { Shortfalls }
 import ../rules/log { Chord }
 import ../rules/notes
 import ../rules/pipes { Pipe }
+import ../session
 
 data PipeRow { pipe: Pipe, shortfall: Int }
 PipeRow is fields.Fields
@@ -15,13 +16,24 @@ ChordRow is fields.Fields
 pub view PipeTable(shortfalls: Shortfalls) {
   live rows = Pipe.all.map(pipe => PipeRow { pipe, shortfall: shortfalls.of_pipe(pipe) })
   live longest_bar = max(1, @rows.map(row => row.shortfall).max() else 0)
-  live columns = [column("pipe", "Pipe"), column("shortfall", "Shortfall, in units")]
+  live columns = [
+    column("pipe", "Pipe"),
+    column("shortfall", "Shortfall, in units"),
+    column("wide", "Wide", has_data: false),
+  ]
   live table = data_table.table(@rows, row => row.pipe.name, @columns)
 
   <Table table={@table} label="Shortfall in each pipe" cards={false} class="pipes">
     view cell(row, field) {
       match field {
         "pipe" => "{row.pipe.label}"
+        "wide" => <input
+          type="checkbox"
+          aria-label="Widen the {row.pipe.label}"
+          checked={session.organ.refit.wide.has(row.pipe)}
+          disabled={not session.organ.refit.can_toggle(row.pipe)}
+          on.change={session.toggle_width(row.pipe)}
+        />
         else => <span class="amount" class.worst={shortfalls.bottleneck() == row.pipe}>
           <span class="track"><i style.width="{100 * row.shortfall / @longest_bar}%"></i></span>
           <span class="units">{row.shortfall.with_commas()}</span>

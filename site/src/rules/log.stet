@@ -3,6 +3,7 @@ import ./bottleneck { Shortfalls }
 import ./notes { Note, note_count }
 import ./organ { Tick }
 import ./pipes { Pipe }
+import ./roll { Hole, Roll, leader_ticks }
 import ./units { Pressure, Units, ticks_per_second }
 import ./verdict { Verdict, judge }
 
@@ -90,6 +91,16 @@ fn Logbook.advance_clock(edit self, pressure: Pressure) {
 }
 
 pub fn Logbook.oldest_kept(self) -> Int { max(0, @ticks - kept_ticks) }
+
+// The notes that are still kept, punched so that they can be played again.
+pub fn Logbook.to_roll(self) -> Roll {
+  oldest = @oldest_kept()
+  Roll.of_holes(@strokes.map(stroke => Hole {
+    note: stroke.note,
+    start: leader_ticks + max(0, stroke.start - oldest),
+    end: leader_ticks + stroke.end - oldest,
+  }))
+}
 
 // The chords with the most notes, and among equals those that went shortest of steam.
 pub fn Logbook.biggest_chords(self) -> List<Chord> {

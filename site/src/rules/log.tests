@@ -61,3 +61,12 @@ test "a long performance forgets its early notes, but not their shortfall" {
   expect log.strokes.map(stroke => stroke.note) == [9] and log.readings.size == 451
   expect log.shortfalls.total() == 90 and log.biggest_chords().size == 1
 }
+
+test "a log is punched into a roll that opens the same valves, even where a note was split" {
+  var log = Logbook()
+  hold(edit log, [0, 7], 10)
+  hold(edit log, [0], 10, supply: 500)
+  roll = log.to_roll()
+  expect [299, 300, 309, 310, 319, 320].map(tick => roll.open_at(tick))
+    == [[], [0, 7], [0, 7], [0], [0], []]
+}
