@@ -1,7 +1,9 @@
-import widgets/shortcuts { Command }
+// The page: a picture of the organ, with the player's console under it.
 import ./audio/web_audio { Speakers, WebAudio }
 import ./controls { Controls, Ledger }
+import ./guide { Guide }
 import ./keyboard { Keyboard }
+import ./orders
 import ./report/report { Report }
 import ./rules/advice { advise }
 import ./scene/scene { Scene }
@@ -9,24 +11,9 @@ import ./session
 
 with Speakers = WebAudio {}
 
-type Order = stoke | drain | read_log
-
-const commands: List<Command<Order>> = [
-  Command { id: :stoke, label: "Stoke the fire", keys: "up" },
-  Command { id: :drain, label: "Drain the whistles", keys: "down" },
-  Command { id: :read_log, label: "Read the log", keys: "l" },
-]
-
-var listener = shortcuts.Listener()
-
 fn key_down(event: KeyEvent) {
   Speakers.wake()
-  match @listener.press(event, commands) {
-    some(:stoke) => session.stoke()
-    some(:drain) => session.drain()
-    some(:read_log) => session.open_log()
-    none => keyboard.key_down(event)
-  }
+  if not orders.obey(event) { keyboard.key_down(event) }
 }
 
 view Page() {
@@ -41,7 +28,7 @@ view Page() {
       <Scene/>
       <header>
         <h1>"The Riverboat Steam Organ"</h1>
-        <p class="advice" role="status">{advise(session.organ).text}</p>
+        <p class="advice" role="status">{advise(session.organ, session.roll is not none).text}</p>
       </header>
     </div>
     <div class="console">
@@ -49,6 +36,10 @@ view Page() {
       <Keyboard/>
       <Ledger/>
     </div>
-    if session.is_log_open { <Report/> }
+    match session.overlay {
+      some(:log) => <Report/>
+      some(:guide) => <Guide/>
+      none => {}
+    }
   </main>
 }

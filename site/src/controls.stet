@@ -34,7 +34,9 @@ pub view Controls() {
       <button class="primary" aria-label="Read the log" on.click={session.open_log()}>
         <Icon name={icons.book_open}/>
         "Log"
-        <KeyCaps keys="l"/>
+      </button>
+      <button class="ghost icon" aria-label="How it works" on.click={session.show(:guide)}>
+        <Icon name={icons.circle_question_mark}/>
       </button>
       <Volume/>
     </div>

@@ -1,6 +1,6 @@
 import test_tabs { css, open_tab, wait }
 import ./audio/web_audio { Speakers }
-import ./helpers { FakeSpeakers, keys_down }
+import ./helpers { FakeSpeakers, advice, keys_down }
 
 with test_tabs, Speakers = FakeSpeakers {}
 
@@ -8,6 +8,7 @@ test "a roll waits three seconds, and then plays its notes as their holes reach 
   tab = open_tab("/")
   tab.click("Daisy Bell")
   wait(2900ms)
+  expect advice(tab).starts_with("The roll works the keys.")
   expect keys_down(tab) == []
   wait(200ms)
 

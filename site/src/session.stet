@@ -28,7 +28,9 @@ pub var logbook = Logbook()
 pub var title = own_title
 pub var score_to_beat: Int? = none
 pub var is_log_finished = true
-pub var is_log_open = false
+
+pub type Overlay = log | guide
+pub var overlay: Overlay? = none
 
 fn first_tick() -> Tick {
   var unplayed = Organ()
@@ -51,7 +53,7 @@ pub fn play_tune(tune: Tune) { play_roll(tune.roll(), tune.title) }
 // Plays the log's notes over, so that a change to the pipes can be heard.
 pub fn play_again() {
   score = @logbook.percent_judged(:in_tune)
-  close_log()
+  close_overlay()
   play_roll(@logbook.to_roll(), copy @title)
   @score_to_beat = score
 }
@@ -76,15 +78,19 @@ fn begin_log(heading: Str) {
   @is_log_finished = false
 }
 
-// The dialog would swallow the release of any key that's down.
 pub fn open_log() {
-  lift_all()
   @roll = none
   @is_log_finished = true
-  @is_log_open = true
+  show(:log)
 }
 
-pub fn close_log() { @is_log_open = false }
+// Any note that's held is let go, since the keyboard can't be reached behind a dialog.
+pub fn show(chosen: Overlay) {
+  lift_all()
+  @overlay = chosen
+}
+
+pub fn close_overlay() { @overlay = none }
 
 task run_organ {
   var simulated_until = await Window.next_frame()

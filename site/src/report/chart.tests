@@ -8,7 +8,7 @@ test "each note is drawn at its pitch and time, in the color of its verdict" {
   tab = open_tab("/")
   for key in ["z", "c", "b"] { tab.press(key) }
   wait(5s)
-  tab.press("l")
+  tab.press("shift+l")
 
   // A tap lasts ten ticks, and the log keeps two seconds of the silence after it.
   expect tab.attribute(css(".notes"), "viewBox") == "0 0 210 33"

@@ -26,7 +26,7 @@ fn spare_bore(refit: Refit) -> Text {
 }
 
 pub view Report() {
-  <Dialog class="report" aria-label="The engineer's log" on.close={session.close_log()}>
+  <Dialog class="report" aria-label="The engineer's log" on.close={session.close_overlay()}>
     <header>
       <hgroup>
         <p>"The engineer's log"</p>
@@ -34,7 +34,7 @@ pub view Report() {
           if session.logbook.is_empty() { "A blank page" } else { "{session.title}" }
         </h2>
       </hgroup>
-      <button class="ghost icon" aria-label="Close" on.click={session.close_log()}>
+      <button class="ghost icon" aria-label="Close" on.click={session.close_overlay()}>
         <Icon name={icons.x}/>
       </button>
     </header>

@@ -15,7 +15,7 @@ test "the log is blank until something has been played" {
 test "single notes leave no bottleneck and no chords" {
   tab = open_tab("/")
   hold_for(tab, "z", 300ms)
-  tab.press("l")
+  tab.press("shift+l")
   expect tab.texts(css(".findings h3")) == ["No bottleneck", "100% in tune"]
   expect numbers(tab, ".units") == [0, 0, 0, 0, 0, 0, 0] and tab.count(css(".worst")) == 0
   expect tab.is_visible("No chords yet. Hold three or more keys together.")
@@ -25,7 +25,7 @@ test "a chord's shortfall is put down to the pipes that lost the pressure" {
   tab = open_tab("/")
   for key in ["z", "c", "b"] { tab.press(key) }
   wait(300ms)
-  tab.press("l")
+  tab.press("shift+l")
 
   // For each of ten ticks, at about 84.8 psi, E4 wants 69 units. The main cuts that to 68 and the
   // bass branch to 65. G4 wants 64, which they cut to 62 and then 51. So 17 of 209 go missing.
@@ -44,15 +44,15 @@ test "the log can be read again, until the next note begins a new page" {
   tab = open_tab("/")
   hold_for(tab, "z c b", 200ms)
   expect tab.count(css(".blamed")) == 0
-  tab.press("l")
+  tab.press("shift+l")
   tab.press("escape")
   wait(1s)
   expect tab.texts(css(".blamed text")) == ["Bass branch ▲"]
-  tab.press("l")
+  tab.press("shift+l")
   expect tab.texts(css(".blame h3")) == ["Bottleneck: Bass branch"]
   tab.press("escape")
   hold_for(tab, "q", 200ms)
-  tab.press("l")
+  tab.press("shift+l")
   expect tab.texts(css(".blame h3")) == ["No bottleneck"]
 }
 
@@ -60,7 +60,7 @@ test "opening the log lets go of the keys, and typing in it plays nothing" {
   tab = open_tab("/")
   tab.key_down("z")
   wait(200ms)
-  tab.press("l")
+  tab.press("shift+l")
   tab.key_down("x")
   wait(50ms)
   expect keys_down(tab) == []
@@ -90,7 +90,7 @@ test "widening the bottleneck brings the same chord into tune when it's played a
   tab = open_tab("/")
   for key in ["z", "c", "b"] { tab.press(key) }
   wait(300ms)
-  tab.press("l")
+  tab.press("shift+l")
   tab.click("Widen the Bass branch")
   expect numbers(tab, ".units") == [29, 141, 0, 0, 0, 0, 0]
   tab.click("Play these notes again")
@@ -102,14 +102,14 @@ test "widening the bottleneck brings the same chord into tune when it's played a
 
   tab.press("escape")
   hold_for(tab, "z", 200ms)
-  tab.press("l")
+  tab.press("shift+l")
   expect tab.texts(css(".tuning h3")) == ["100% in tune"]
 }
 
 test "a third pipe can be widened only by giving up one of the other two" {
   tab = open_tab("/")
   hold_for(tab, "z", 200ms)
-  tab.press("l")
+  tab.press("shift+l")
   tab.click("Widen the Main")
   expect tab.has_text(css(".spare"), "for 1 more pipe.")
   tab.click("Widen the Aft run")

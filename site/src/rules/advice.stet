@@ -14,10 +14,11 @@ pub table Advice | text: Str {
   recovering     | "The boiler is low. Go easy while the fire catches up."
   drain          | "The whistles are cold and wet. Drain them, or they'll sputter."
   full           | "The boiler is full. More coal only feeds the safety valve."
+  mind           | "The roll works the keys. Stoke and drain in its rests."
   play           | "Play the keys. A big chord leaves little for the far whistles."
 }
 
-pub fn advise(organ: Organ) -> Advice {
+pub fn advise(organ: Organ, is_roll_playing: Bool) -> Advice {
   pressure = organ.boiler.pressure()
   if organ.is_draining() { return :draining }
   if pressure < voiced_pressure {
@@ -25,5 +26,6 @@ pub fn advise(organ: Organ) -> Advice {
   }
 
   if organ.whistles.count(whistle => whistle.is_wet()) >= many_whistles { return :drain }
-  if pressure >= nearly_full_pressure { :full } else { :play }
+  if pressure >= nearly_full_pressure { return :full }
+  if is_roll_playing { :mind } else { :play }
 }
