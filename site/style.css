@@ -22,6 +22,9 @@
 [data-verdict="sputtering"] { --verdict: var(--sputtering); }
 [data-verdict="choked"] { --verdict: var(--choked); }
 
+dialog { border: 1px solid #8a6430; background: var(--mahogany); --background: var(--mahogany); }
+dialog h2, dialog h3 { font-family: var(--font-heading); }
+
 body { background: var(--mahogany); }
 
 main {
@@ -51,7 +54,7 @@ h1 {
   color: var(--brass);
   font: 700 clamp(1.3rem, 3vw, 2.4rem) / 1.15 var(--font-heading);
   letter-spacing: 0.02em;
-  text-shadow: 0 2px 0 #5a1512, 0 3px 14px #000a;
+  text-shadow: 0 2px 0 #5a1512, 0 0 3px #0c0e29, 0 0 10px #0c0e29, 0 0 22px #0c0e29;
 }
 
 .console {
@@ -68,7 +71,23 @@ h1 {
   margin: 6px auto 0;
   padding: 3px 14px;
   border-radius: 14px;
-  background: #0c0e29b3;
+  background: #0c0e29d9;
   color: var(--cream);
   font: italic 1.05rem / 1.35 var(--font-heading);
+}
+
+/* The gauge in the picture is too small to read on a phone, so the figure is repeated. */
+.pocket-gauge { display: none; margin: 6px 0 0; color: var(--brass); font: 700 1.3rem var(--font-heading); }
+
+@media (max-width: 640px) {
+  main { grid-template-rows: minmax(260px, 1fr) auto; }
+  .pocket-gauge { display: block; }
+  .advice { min-height: 2.7em; font-size: 0.95rem; }
+}
+
+@media (max-height: 520px) and (min-width: 641px) {
+  .stage > header { top: 2px; }
+  h1 { font-size: 1.1rem; }
+  .advice { margin-top: 0; padding-block: 0; font-size: 0.85rem; }
+  .console { gap: 6px; padding-top: 6px; }
 }

@@ -6,6 +6,7 @@ import ./keyboard { Keyboard }
 import ./orders
 import ./report/report { Report }
 import ./rules/advice { advise }
+import ./rules/units { psi }
 import ./scene/scene { Scene }
 import ./session
 
@@ -29,6 +30,7 @@ view Page() {
       <header>
         <h1>"The Riverboat Steam Organ"</h1>
         <p class="advice" role="status">{advise(session.organ, session.roll is not none).text}</p>
+        <p class="pocket-gauge">"{psi(session.organ.boiler.pressure())} psi"</p>
       </header>
     </div>
     <div class="console">

@@ -14,3 +14,9 @@ button :global(kbd) { border-color: #fff4; background: none; color: inherit; }
 @media (pointer: coarse) {
   button :global(kbd) { display: none; }
 }
+
+@media (max-width: 640px) {
+  .controls { column-gap: 8px; }
+  .chores button { padding-inline: 12px; }
+  button :global(kbd) { display: none; }
+}

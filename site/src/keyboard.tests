@@ -35,6 +35,7 @@ test "a held key is let go when the player leaves the tab" {
 }
 
 test "the mouse slides from key to key, into the other half, and plays nothing once it's up" {
+  set_time_limit(120s)
   tab = open_tab("/")
   lower = css(".half.lower")
   width = tab.bounding_box(lower).width

@@ -14,11 +14,9 @@ pub view Rolls() {
     if session.roll is some(roll) {
       <span class="title">{session.title}</span>
       <Paper roll={roll}/>
-      <button class="icon" aria-label="Stop the roll" on.click={session.stop_roll()}>
-        <Icon name={icons.square}/>
-      </button>
+      <button class="stop" aria-label="Stop the roll" on.click={session.stop_roll()}>"Stop"</button>
     } else {
-      <span class="title">"Or mind the boiler for a roll:"</span>
+      <span class="title invitation">"Or let a roll play:"</span>
       for tune in Tune.all {
         <button on.click={session.play_tune(tune)}><Icon name={icons.play}/>{tune.title}</button>
       }

@@ -21,14 +21,9 @@ pub view Volume() {
   if @has_failed {
     <span class="danger" role="alert">"No sound. It needs Web Audio, on an https address."</span>
   } else {
-    <Icon name={if @volume == 0 { icons.volume_x } else { icons.volume_2 }}/>
-    <input
-      type="range"
-      aria-label="Volume"
-      min="0"
-      max="100"
-      style.width="5.5rem"
-      value={edit @volume}
-    />
+    <span class="volume">
+      <Icon name={if @volume == 0 { icons.volume_x } else { icons.volume_2 }}/>
+      <input type="range" aria-label="Volume" min="0" max="100" value={edit @volume}/>
+    </span>
   }
 }

@@ -39,7 +39,7 @@ pub view Chart(log: Logbook) {
     <figcaption>
       for verdict in Verdict.all {
         <span class="share" data-verdict={verdict.name}>
-          "{verdict.label} {log.percent_judged(verdict)}%"
+          "{verdict.label} {share(log, verdict)}"
         </span>
       }
       <span class="length">
@@ -47,6 +47,11 @@ pub view Chart(log: Logbook) {
       </span>
     </figcaption>
   </figure>
+}
+
+fn share(log: Logbook, verdict: Verdict) -> Text {
+  percent = log.percent_judged(verdict)
+  if percent == 0 and log.ticks_judged(verdict) > 0 { "under 1%" } else { "{percent}%" }
 }
 
 fn strokes_path(strokes: [Stroke], verdict: Verdict) -> Text {

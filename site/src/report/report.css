@@ -4,6 +4,7 @@ hgroup p { margin: 0; color: #bfa67c; font: italic 0.95rem var(--font-heading); 
 h2 { margin: 0; color: var(--cream); font-size: 1.6rem; }
 
 .findings, .tables { display: grid; grid-template-columns: repeat(auto-fit, minmax(min(100%, 24rem), 1fr)); gap: 12px 28px; }
+.tables { margin-top: 10px; }
 .findings h3 { margin: 0; font-size: 1.35rem; font-weight: 400; }
 .findings p { margin: 2px 0 0; color: #d9c7a3; }
 .blame b { color: var(--sagging); }

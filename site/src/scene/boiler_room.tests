@@ -14,4 +14,7 @@ test "the gauge starts at 85 psi, and falls under a chord"
 
   // The chord takes about 190 units a tick, and a psi is 5,000 units.
   expect tab.texts(css(".gauge .figure")) == ["81"]
+  expect tab.texts(css(".pocket-gauge")) == []
+  tab.resize(390, 800)
+  expect tab.texts(css(".pocket-gauge")) == ["81 psi"]
 }

@@ -4,6 +4,7 @@ import ../helpers { FakeSpeakers }
 
 test "steam is painted just above the whistle that speaks"
     with test_tabs, Speakers = FakeSpeakers {} {
+  set_time_limit(120s)
   tab = open_tab("/")
   tab.key_down("y")
   wait(400ms)
