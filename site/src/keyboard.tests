@@ -74,3 +74,12 @@ test "a mouse that was down when the player left the tab plays nothing as it mov
   wait(200ms)
   expect keys_down(tab) == []
 }
+
+test "a key that's pressed without a pointer, as by a screen reader, plays one short note" {
+  tab = open_tab("/")
+  tab.press_in("E4", "enter")
+  wait(50ms)
+  expect keys_down(tab) == ["C"]
+  wait(100ms)
+  expect keys_down(tab) == []
+}

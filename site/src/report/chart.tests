@@ -19,3 +19,16 @@ test "each note is drawn at its pitch and time, in the color of its verdict" {
     "In tune 66%", "Cold and flat 0%", "Sagging 33%", "Sputtering 0%", "Choked 0%", "2.1 seconds",
   ]
 }
+
+test "a long performance shows its last ninety seconds, and a brief fault isn't rounded away" {
+  set_time_limit(120s)
+  tab = open_tab("/")
+  tab.set_frame_rate(5)
+  for key in ["z", "c", "b"] { tab.press(key) }
+  tab.key_down("]")
+  wait(95s)
+  tab.press("shift+l")
+  expect tab.texts(css(".length")) == ["The last 90.0 seconds"]
+  expect tab.texts(css(".share[data-verdict=sagging]")) == ["Sagging under 1%"]
+  expect tab.attribute(css(".notes [data-verdict=sagging]"), "d") == ""
+}

@@ -32,6 +32,8 @@ test "a chord's shortfall is put down to the pipes that lost the pressure" {
   // In the first tick, at 85 psi, the main leaves E4 its 69, and the branch takes all 4.
   expect numbers(tab, ".units") == [29, 141, 0, 0, 0, 0, 0]
   expect tab.texts(css(".blame h3")) == ["Bottleneck: Bass branch"]
+  expect tab.texts(css(".pipes tr:has(.worst)")) == ["Bass branch 141"]
+  expect (tab.attribute(css(".pipes tr:first-child i"), "style") else "").contains("20%")
   expect tab.has_text(css(".blame"), "170 units of steam short, and this one accounts for 141")
   expect tab.texts(css(".chords tbody tr")) == ["C4 E4 G4 8% Bass branch"]
 

@@ -38,3 +38,28 @@ test "idle whistles turn blue and fill with water, while one that's played stays
   expect figure(tab, "[data-note=D5] .water", "height") > 6.0
   expect tab.count(css(".water.wet")) == 31
 }
+
+test "an idle whistle sputters on its next note, and then comes into tune" {
+  tab = open_tab("/")
+  tab.set_frame_rate(5)
+  wait(40s)
+  tab.set_frame_rate(60)
+  wait(200ms)
+  tab.key_down("q")
+  wait(100ms)
+  expect tab.attribute(css("[data-note=C5]"), "data-verdict") == "sputtering"
+  wait(1s)
+  expect tab.attribute(css("[data-note=C5]"), "data-verdict") == "in_tune"
+}
+
+test "a far whistle is choked by nearer ones, and speaks when they let go" {
+  tab = open_tab("/")
+  nearer = ["z", "x", "c", "v", "q", "w", "e", "r", "t", "y", "u", "i"]
+  tab.key_down("]")
+  for key in nearer { tab.key_down(key) }
+  wait(200ms)
+  expect tab.attribute(css("[data-note=G6]"), "data-verdict") == "choked"
+  for key in nearer { tab.key_up(key) }
+  wait(50ms)
+  expect tab.attribute(css("[data-note=G6]"), "data-verdict") == "in_tune"
+}
