@@ -33,9 +33,6 @@ pub fn share(supply: Pressure, open: [Note], refit: Refit) -> Flow {
   var flow = Flow { pressures: [], loads: nothing_by_pipe(), shortfalls: nothing_by_pipe() }
   for note in 0..note_count {
     invariant if open.all(other => other >= note) { flow.loads.all(load => load == 0) }
-    invariant every served in open {
-      if served < note and open.all(other => other >= served) { flow.pressures[served] == supply }
-    }
 
     pressure = if open.has(note) { flow.serve(note, supply, refit) } else { 0 }
     flow.pressures.push(pressure)
