@@ -18,3 +18,10 @@ test "the gauge starts at 85 psi, and falls under a chord"
   tab.resize(390, 800)
   expect tab.texts(css(".pocket-gauge")) == ["81 psi"]
 }
+
+test "the flames grow with the coal" with test_tabs, Speakers = FakeSpeakers {} {
+  tab = open_tab("/")
+  expect tab.attribute(css(".flames"), "transform") == "scale(1 0.2)"
+  tab.click("Stoke")
+  expect (tab.attribute(css(".flames"), "transform") else "").starts_with("scale(1 0.66")
+}

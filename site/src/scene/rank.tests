@@ -63,3 +63,13 @@ test "a far whistle is choked by nearer ones, and speaks when they let go" {
   wait(50ms)
   expect tab.attribute(css("[data-note=G6]"), "data-verdict") == "in_tune"
 }
+
+test "a pipe reddens by the pressure that it loses, and not by the steam that it carries" {
+  tab = open_tab("/")
+  tab.key_down("z")
+  wait(50ms)
+
+  // Both carry C4's 76 units. That loses 0.8 psi in the main and 4.0 in the branch, out of 25.
+  expect figure(tab, ".main .strain", "opacity") == 0.03
+  expect figure(tab, ".bass .strain", "opacity") == 0.16
+}
