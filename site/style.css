@@ -22,7 +22,7 @@
 [data-verdict="sputtering"] { --verdict: var(--sputtering); }
 [data-verdict="choked"] { --verdict: var(--choked); }
 
-dialog { border: 1px solid #8a6430; background: var(--mahogany); --background: var(--mahogany); }
+dialog { border: 1px solid #8a6430; --popover: var(--mahogany); --accent: #3d1f15; --muted: #3d1f15; }
 dialog h2, dialog h3 { font-family: var(--font-heading); }
 
 body { background: var(--mahogany); }
