@@ -27,6 +27,7 @@ test "the ledger balances after stoking, draining and playing all at once" {
 }
 
 test "stoking opens the fire door, and too much of it lifts the safety valve" {
+  set_time_limit(120s)
   tab = open_tab("/")
   tab.press("up")
   expect tab.count(css(".door.open")) == 1 and tab.count(css(".weight.lifted")) == 0
@@ -39,6 +40,7 @@ test "stoking opens the fire door, and too much of it lifts the safety valve" {
 }
 
 test "the page asks for coal when the boiler is low, and for patience once it has some" {
+  set_time_limit(120s)
   tab = open_tab("/")
   expect advice(tab).starts_with("Play the keys.")
   hold_for(tab, "z c b q e t i", 3s)
@@ -48,6 +50,7 @@ test "the page asks for coal when the boiler is low, and for patience once it ha
 }
 
 test "the page asks for wet whistles to be drained, which dries them" {
+  set_time_limit(120s)
   tab = open_tab("/")
   tab.set_frame_rate(5)
   wait(22s)

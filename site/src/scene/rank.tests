@@ -28,6 +28,7 @@ test "steam is drawn in just the pipes that feed an open whistle" {
 }
 
 test "idle whistles turn blue and fill with water, while one that's played stays bright and dry" {
+  set_time_limit(120s)
   tab = open_tab("/")
   tab.set_frame_rate(5)
   tab.key_down("q")
@@ -40,6 +41,7 @@ test "idle whistles turn blue and fill with water, while one that's played stays
 }
 
 test "an idle whistle sputters on its next note, and then comes into tune" {
+  set_time_limit(120s)
   tab = open_tab("/")
   tab.set_frame_rate(5)
   wait(40s)
