@@ -22,6 +22,19 @@ test "sound starts at the first key, and follows the valves" {
   expect last_played().0.voices.all(voice => voice == :shut) and last_played().0.is_draining
 }
 
+test "each of the 32 keys sounds its own whistle, and no other" {
+  set_time_limit(120s)
+  tab = open_tab("/")
+  keys = "z s x d c v g b h n j m q 2 w 3 e r 5 t 6 y 7 u i 9 o 0 p [ = ]".words().list()
+  for note, key in keys {
+    tab.key_down(key)
+    wait(150ms)
+    voices = last_played().0.voices
+    expect voices[note] is :speaking(_) and voices.count(voice => voice != :shut) == 1
+    tab.key_up(key)
+  }
+}
+
 test "the slider sets the volume" {
   tab = open_tab("/")
   tab.click("Stoke")
