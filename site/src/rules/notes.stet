@@ -16,7 +16,12 @@ pub fn is_sharp(note: Note) -> Bool { note % 12 is 1 | 3 | 6 | 8 | 10 }
 pub fn frequency(note: Note) -> F64 { 440.0 * (F64(note - 9) / 12.0).exp2() }
 
 // A short whistle has to be blown harder than a long one before it will speak.
-pub fn minimum_pressure(note: Note) -> Pressure { 300 + 5 * note }
+pub fn minimum_pressure(note: Note) -> Pressure {
+  // It's 30 psi for the lowest whistle, and rises in even steps to 45.5 for the highest.
+  claim 31 * (result - 300) == note * (455 - 300)
+
+  300 + 5 * note
+}
 
 pub const greatest_appetite = 90
 

@@ -21,13 +21,31 @@ pub table Pipe | label: Str      | first: Int | end: Int | resistance: Int {
 
 pub const pipe_count = 7
 
-pub fn Pipe.feeds(self, note: Note) -> Bool { @first <= note < @end }
+claim Pipe.all.size == pipe_count
+
+pub fn Pipe.feeds(self, note: Note) -> Bool {
+  claim result == route(note).has(self)
+
+  @first <= note < @end
+}
+
+// The way to a whistle, read off the drawing above. Claims use this in place of `feeds`, so that
+// they can't share a slip in the table.
+pub spec fn route(note: Note) -> [Pipe] {
+  match note {
+    0..=7 => [:main, :bass]
+    8..=15 => [:main, :midship, :tenor]
+    16..=23 => [:main, :midship, :aft, :alto]
+    else => [:main, :midship, :aft, :treble]
+  }
+}
 
 // The boat carries only enough wide bore to replace this many pipes.
 pub const most_wide_pipes = 2
 
 pub type Refit { pub readonly wide: List<Pipe> = [] }
-  claim @wide.size <= most_wide_pipes
+  claim @wide.size <= 2
+  claim @wide.size < 2 or @wide[0] != @wide[1]
 
 pub fn Refit.new() -> Refit { Refit {} }
 
@@ -37,6 +55,9 @@ pub fn Refit.can_toggle(self, pipe: Pipe) -> Bool {
 
 // Widens a pipe if there's bore to spare, or puts a wide one back as it was.
 pub fn Refit.toggle(edit self, pipe: Pipe) {
+  claim @wide.has(pipe) == (not old @wide.has(pipe) and old @wide.size < 2)
+  claim every other: Pipe { other == pipe or @wide.has(other) == old @wide.has(other) }
+
   if @wide.has(pipe) {
     @wide.retain(other => other != pipe)
   } else if @can_toggle(pipe) {
@@ -47,6 +68,15 @@ pub fn Refit.toggle(edit self, pipe: Pipe) {
 // The pressure that a pipe loses, which grows with the square of the steam that it carries.
 pub fn Refit.loss(self, pipe: Pipe, load: Units) -> Units {
   claim if load == 0 { result == 0 }
+  claim result == pipe_loss(self, pipe, load)
 
   load * load * pipe.resistance / (if @wide.has(pipe) { 40_000 } else { 10_000 })
+}
+
+// A wide pipe loses a quarter of what a narrow one does.
+pub spec fn pipe_loss(refit: Refit, pipe: Pipe, load: Int) -> Int {
+  claim result >= 0
+
+  narrow = load * load * pipe.resistance / 10_000
+  if refit.wide.has(pipe) { narrow / 4 } else { narrow }
 }
