@@ -14,6 +14,35 @@ test "a chord is shared as it works out by hand" {
   expect flow.shortfalls == [4, 5, 0, 0, 0, 0, 0]
 }
 
+// The claims take each pipe's resistance and each whistle's appetite as given, so this pins those.
+test "a chord that loses pressure in all seven pipes is shared as it works out by hand" {
+  chord: List<Note> = [6, 7, 8, 15, 16, 23, 24, 31]
+  flow = share(1000, chord, Refit())
+
+  // Each line has what's lost in the pipes of one route, from the main outward.
+  expect chord.map(note => 1000 - flow.pressures[note]) == [
+    0,
+    8 + 42,
+    31 + 0 + 0,
+    68 + 18 + 45,
+    104 + 54 + 0 + 0,
+    144 + 105 + 29 + 29,
+    172 + 145 + 79 + 0,
+    197 + 183 + 137 + 16,
+  ]
+  expect flow.loads == [389, 150, 239, 123, 116, 78, 38]
+  expect flow.shortfalls == [37, 3, 19, 2, 9, 1, 0]
+}
+
+test "a crowded branch is charged for what its last whistle goes without" {
+  // C6 and C♯6 take 42 and 37 units. On the way to G6 that loses 8, 22 and 81 in the trunk and 162
+  // in the treble branch, which cut the 28 units that it wants to 27, 27, 24 and 20. C♯6 lost 2, 6,
+  // 22 and 45, which cut its 40 to 39, 39, 38 and 37.
+  flow = share(1000, [24, 25, 31], Refit())
+  expect (flow.pressures[25], flow.pressures[31]) == (925, 727)
+  expect flow.shortfalls == [2, 0, 0, 0, 4, 0, 5]
+}
+
 test "a fistful of bass notes chokes a treble whistle that speaks well alone" {
   expect share(700, [31], Refit()).pressures[31] == 700
   expect share(700, [0, 2, 4, 7, 9, 12, 14, 16, 19, 24, 31], Refit()).pressures[31] < 455
