@@ -21,7 +21,14 @@ pub fn Boiler.new(pressure: Pressure) -> Boiler {
   Boiler { made: pressure * units_per_pressure, stored: pressure * units_per_pressure }
 }
 
-pub fn Boiler.pressure(self) -> Pressure { @stored / units_per_pressure }
+pub fn Boiler.pressure(self) -> Pressure {
+  claim result == pressure_of(@stored)
+
+  @stored / units_per_pressure
+}
+
+// A psi is 5,000 units of steam.
+pub spec fn pressure_of(stored: Int) -> Int { stored * 10 / 5000 }
 
 // Adds new steam, and returns how much of it the safety valve had to let go.
 pub fn Boiler.raise(edit self, steam: Units) -> Units {

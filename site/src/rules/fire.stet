@@ -36,6 +36,9 @@ pub fn Fire.stoke(edit self) {
 // Burns for a tick, and returns the steam that it raises. An open door lets in cold air and stalls
 // the boiler, which is why it pays to stoke between phrases.
 pub fn Fire.burn(edit self, pressure: Pressure) -> Units {
+  claim result == old @steam(pressure)
+  claim old @is_door_open() or @coal < old @coal or @coal == 0
+
   if @is_door_open() {
     @door_ticks -= 1
     return 0
@@ -44,4 +47,9 @@ pub fn Fire.burn(edit self, pressure: Pressure) -> Units {
   steam = @coal / coal_per_unit + (if pressure < ember_pressure { ember_steam } else { 0 })
   @coal -= @coal.ceil_div(burn_divisor)
   steam
+}
+
+// There's none while the door is open. Otherwise the coal makes it, and the embers help below 80 psi.
+pub spec fn Fire.steam(self, pressure: Pressure) -> Int {
+  if @is_door_open() { 0 } else if pressure < 800 { @coal / 100 + 60 } else { @coal / 100 }
 }

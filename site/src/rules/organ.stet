@@ -1,9 +1,10 @@
 // The whole instrument, which moves a tick at a time.
-import ./boiler { Boiler }
+import ./boiler { Boiler, pressure_of }
 import ./fire { Fire }
 import ./flow { Flow, share }
 import ./notes { Note, appetite, minimum_pressure, note_count }
 import ./pipes { Pipe, Refit }
+import ./plumbing { carried, sharers }
 import ./units { Pressure, Units }
 import ./whistle { Voice, Whistle }
 
@@ -54,13 +55,41 @@ pub fn Organ.tick(edit self, open: [Note]) -> Tick {
       == (open.has(note) and result.flow.pressures[note] > minimum_pressure(note))
   }
 
+  // The fire's steam comes in first, and the safety valve lets go of all that's over 100 psi. Open
+  // cocks then vent a thousandth of what the boiler holds.
+  spec made = old @fire.steam(old @boiler.pressure())
+  spec raised = min(old @boiler.stored + made, 500_000)
+  spec on_hand = if old @is_draining() { raised - raised / 1000 } else { raised }
+  claim @boiler.made == old @boiler.made + made
+  claim result.blown_off == old @boiler.stored + made - raised
+
+  // The pipes are offered the boiler's pressure, less a third while the cocks are open.
+  claim result.supply
+    == if old @is_draining() { pressure_of(on_hand) * 2 / 3 } else { pressure_of(on_hand) }
+  claim result.flow == share(result.supply, open, @refit) and @refit == old @refit
+
+  // The boiler pays for all that the main carries, and for at most a unit at each shut valve.
+  claim 0
+    <= on_hand - result.flow.loads[Int(Pipe.main)] - @boiler.stored
+    <= note_count - sharers(:main, open, note_count)
+
   blown_off = @boiler.raise(@fire.burn(@boiler.pressure()))
   supply = if @is_draining() { @run_drains() } else { @boiler.pressure() }
   flow = share(supply, open, @refit)
+  spec before = @boiler.stored
   var voices = List<Voice>()
   for note in 0..note_count {
     // The boiler holds far more than all the whistles can take in a tick.
     invariant @boiler.stored >= (note_count - note) * supply
+    invariant voices.size == note
+    invariant every done in 0..note {
+      (voices[done] is :speaking(_))
+        == (open.has(done) and flow.pressures[done] > minimum_pressure(done))
+    }
+
+    invariant 0
+      <= before - carried(:main, flow.pressures[..note]) - @boiler.stored
+      <= note - sharers(:main, open, note)
 
     if open.has(note) {
       voices.push(@sound(note, flow.pressures[note]))
@@ -70,13 +99,15 @@ pub fn Organ.tick(edit self, open: [Note]) -> Tick {
     }
   }
 
+  prove flow.pressures[..note_count] == flow.pressures
   Tick { supply, flow, voices, blown_off }
 }
 
 // Blows steam through the cocks for a tick, and returns the pressure that they leave for the pipes.
 fn Organ.run_drains(edit self) -> Pressure {
   proved require @is_draining()
-  claim result <= @boiler.pressure()
+  claim result == @boiler.pressure() * 2 / 3
+  claim @boiler.stored == old @boiler.stored - old @boiler.pressure() / 2
 
   @drain_ticks -= 1
   @boiler.vent(@boiler.pressure() / 2)

@@ -58,9 +58,25 @@ test "an organ that's been played dry recovers on its embers" {
   expect organ.boiler.pressure() >= 790
 }
 
-type Step = hold(List<Note>, u8) | stoke | drain | refit(Pipe)
+test "the open cocks take a third of the pressure, and about ten psi from the boiler" {
+  var organ = Organ()
+  organ.drain()
 
-test "the boiler gives up just the steam that the main carries, and the leaks" (steps: List<Step>) {
+  // At 85 psi they vent 425 of the 425,000 units. That leaves 84.9 psi, and two thirds is 56.6.
+  tick = organ.tick([])
+  expect (tick.supply, organ.boiler.vented, organ.boiler.stored) == (566, 425, 424_575)
+
+  // Each of the 120 ticks takes a thousandth, which is 9.6 psi in all. The embers put back 0.7.
+  _ = play(edit organ, [], 118)
+  expect organ.is_draining() and organ.tick([]).supply == 506
+  expect not organ.is_draining() and organ.tick([]).supply == 760
+}
+
+type Step = hold(List<Note>, u8) | stoke | drain | refit(Pipe) | neglect
+
+test "the boiler gives up just the steam that the main carries, the cocks vent and the valves leak" (
+  steps: List<Step>,
+) {
   var organ = Organ()
   for step in steps {
     match step {
@@ -68,6 +84,9 @@ test "the boiler gives up just the steam that the main carries, and the leaks" (
       :drain => organ.drain()
       :refit(pipe) => organ.toggle_width(pipe)
       :hold(open, ticks) => for _ in 0..ticks / 16 { check_tick(edit organ, open) }
+
+      // A few steps are too short for the brass to cool, and only cold whistles leak.
+      :neglect => for edit whistle in organ.whistles { whistle.warmth /= 2 }
     }
   }
 }
@@ -75,15 +94,14 @@ test "the boiler gives up just the steam that the main carries, and the leaks" (
 fn check_tick(edit organ: Organ, open: [Note]) {
   before = copy organ
   tick = organ.tick(open)
-  if before.is_draining() { return }
+  raised = before.boiler.stored + (organ.boiler.made - before.boiler.made) - tick.blown_off
+  through_cocks = if before.is_draining() { raised / 1000 } else { 0 }
   var leaked = 0
   for note, voice in tick.voices {
-    if voice == :shut {
-      leaked += organ.whistles[note].water - before.whistles[note].water
-    }
+    water = before.whistles[note].water
+    undrained = if before.is_draining() { max(0, water - 20) } else { water }
+    if voice == :shut { leaked += organ.whistles[note].water - undrained }
   }
 
-  made = organ.boiler.made - before.boiler.made
-  expect organ.boiler.stored
-    == before.boiler.stored + made - tick.blown_off - tick.flow.loads[0] - leaked
+  expect organ.boiler.stored == raised - through_cocks - tick.flow.loads[0] - leaked
 }
