@@ -49,7 +49,8 @@ pub fn Fire.burn(edit self, pressure: Pressure) -> Units {
   steam
 }
 
-// There's none while the door is open. Otherwise the coal makes it, and the embers help below 80 psi.
+// There's none while the door is open. Otherwise the coal makes it, and the embers help below 80
+// psi.
 pub spec fn Fire.steam(self, pressure: Pressure) -> Int {
   if @is_door_open() { 0 } else if pressure < 800 { @coal / 100 + 60 } else { @coal / 100 }
 }

@@ -55,6 +55,20 @@ pub fn Organ.tick(edit self, open: [Note]) -> Tick {
       == (open.has(note) and result.flow.pressures[note] > minimum_pressure(note))
   }
 
+  claim every note in 0..note_count { (result.voices[note] == :shut) == not open.has(note) }
+
+  // Unless the cocks warm and dry it first, an open whistle sounds as its own brass and water say.
+  claim every note in open {
+    old @is_draining()
+      or result.voices[note] == old @whistles[note].voice(note, result.flow.pressures[note])
+  }
+
+  // With the cocks shut, an idle whistle cools and keeps its water, and one that's played doesn't
+  // cool.
+  claim every note in 0..note_count {
+    old @is_draining() or has_aged(old @whistles[note], @whistles[note], open.has(note))
+  }
+
   // The fire's steam comes in first, and the safety valve lets go of all that's over 100 psi. Open
   // cocks then vent a thousandth of what the boiler holds.
   spec made = old @fire.steam(old @boiler.pressure())
@@ -77,11 +91,19 @@ pub fn Organ.tick(edit self, open: [Note]) -> Tick {
   supply = if @is_draining() { @run_drains() } else { @boiler.pressure() }
   flow = share(supply, open, @refit)
   spec before = @boiler.stored
+  spec untouched = @whistles
   var voices = List<Voice>()
   for note in 0..note_count {
     // The boiler holds far more than all the whistles can take in a tick.
     invariant @boiler.stored >= (note_count - note) * supply
     invariant voices.size == note
+    invariant every done in 0..note {
+      voices[done]
+        == if open.has(done) { untouched[done].voice(done, flow.pressures[done]) } else { :shut }
+    }
+
+    invariant every done in 0..note { has_aged(untouched[done], @whistles[done], open.has(done)) }
+    invariant every later in note..note_count { @whistles[later] == untouched[later] }
     invariant every done in 0..note {
       (voices[done] is :speaking(_))
         == (open.has(done) and flow.pressures[done] > minimum_pressure(done))
@@ -101,6 +123,11 @@ pub fn Organ.tick(edit self, open: [Note]) -> Tick {
 
   prove flow.pressures[..note_count] == flow.pressures
   Tick { supply, flow, voices, blown_off }
+}
+
+spec fn has_aged(before: Whistle, after: Whistle, is_open: Bool) -> Bool {
+  if is_open { return after.warmth >= before.warmth }
+  (after.warmth < before.warmth or after.warmth == 0) and after.water >= before.water
 }
 
 // Blows steam through the cocks for a tick, and returns the pressure that they leave for the pipes.

@@ -41,6 +41,16 @@ test "draining dries every whistle, but costs steam and starves a note that's pl
   expect not organ.whistles.any(whistle => whistle.is_wet())
 }
 
+test "a wet whistle spits out its water while it speaks, but not while it's choked" {
+  var organ = Organ()
+  _ = play(edit organ, [], 4000)
+  before = copy organ
+  tick = organ.tick(List.filled_by(note_count, note => Note(note)))
+  expect tick.voices[0] is :speaking(_) and organ.whistles[0].water < before.whistles[0].water
+  expect tick.voices[31] is :choked(_) and organ.whistles[31].water >= before.whistles[31].water
+  expect organ.water_shed == 25 * tick.voices.count(voice => voice is :speaking(_))
+}
+
 test "draining again doesn't keep the cocks open for longer" {
   var organ = Organ()
   organ.drain()
@@ -56,6 +66,13 @@ test "an organ that's been played dry recovers on its embers" {
   expect organ.boiler.pressure() < 300
   _ = play(edit organ, [], 8000)
   expect organ.boiler.pressure() >= 790
+}
+
+test "a neglected boiler comes back to 80 psi, and stays there" {
+  var organ = Organ()
+  _ = play(edit organ, big_chord, 1000)
+  _ = play(edit organ, [], 10_000)
+  expect 799 <= organ.boiler.pressure() <= 800
 }
 
 test "the open cocks take a third of the pressure, and about ten psi from the boiler" {

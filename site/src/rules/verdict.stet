@@ -14,6 +14,13 @@ pub table Verdict | label: Str {
 
 // A note with several faults is put down to the one that's easiest to hear.
 pub fn judge(voice: Voice) -> Verdict? {
+  claim (result is none) == (voice == :shut)
+  claim (result == :choked) == (voice is :choked(_))
+
+  // A note is in tune if it's dry and within 20 cents of its pitch.
+  claim (result == :in_tune)
+    == (voice is :speaking(tone) and tone.sputter == 0 and tone.chill_cents + tone.sag_cents <= 20)
+
   match voice {
     :shut => none
     :choked(_) => :choked

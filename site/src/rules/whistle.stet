@@ -43,6 +43,11 @@ pub fn Whistle.voice(self, note: Note, pressure: Pressure) -> Voice {
     :speaking(tone) => tone.pressure == pressure and (tone.sputter > 0) == @is_wet()
   }
 
+  // It's never flat for want of steam from 75 psi up, or for cold once it's four fifths warm.
+  claim if result is :speaking(tone) {
+    (pressure < 750 or tone.sag_cents == 0) and (@warmth < 8000 or tone.chill_cents == 0)
+  }
+
   if pressure <= minimum_pressure(note) { return :choked(pressure) }
   :speaking(Tone {
     pressure,
@@ -50,6 +55,22 @@ pub fn Whistle.voice(self, note: Note, pressure: Pressure) -> Voice {
     sag_cents: max(0, voiced_pressure - pressure) / pressure_per_cent,
     sputter: max(0, @water - harmless_water),
   })
+}
+
+// More pressure, more warmth or less water never makes a whistle sound worse.
+pub proof fn care_never_hurts(
+  note: Note,
+  worse: Whistle,
+  low: Pressure,
+  better: Whistle,
+  high: Pressure,
+) {
+  require low <= high and worse.warmth <= better.warmth and worse.water >= better.water
+  claim if worse.voice(note, low) is :speaking(before) {
+    better.voice(note, high) is :speaking(after)
+      and after.cents_flat() <= before.cents_flat()
+      and after.sputter <= before.sputter
+  }
 }
 
 pub fn Whistle.chill_cents(self) -> Size {

@@ -38,3 +38,31 @@ test "speaking or draining empties a full cup within a second" {
   expect spoken.water == 0 and drained.water == 0
   expect drained.warmth > dew_point
 }
+
+test "a whistle sputters once it's over a quarter full, and more as it fills" {
+  expect [500, 501, 2000].map(water => tone_of(Whistle { ..hot, water }, 800).sputter)
+    == [0, 1, 1500]
+}
+
+test "a tick's warming, cooling, condensing and drying work out as they do by hand" {
+  // Blowing closes a fortieth of the gap to full heat at 100 psi, and half of that at 50. Stone
+  // cold brass would condense a fifth of the steam, and this is 60% cold.
+  var blown = Whistle { warmth: 4000, water: 100 }
+  expect blown.blow(50, 500) == 6 and blown == Whistle { warmth: 4075, water: 106 }
+
+  var spoken = Whistle { warmth: 4000, water: 100 }, drained = copy spoken, idle = copy spoken
+  expect spoken.spit() == 25 and spoken == Whistle { warmth: 4000, water: 75 }
+  expect drained.drain() == 20 and drained == Whistle { warmth: 4060, water: 80 }
+  expect idle.rest(800) == 1 and idle == Whistle { warmth: 3998, water: 101 }
+}
+
+fn leak(warmth: Warmth, water: Water, supply: Pressure) -> Units {
+  var whistle = Whistle { warmth, water }
+  whistle.rest(supply)
+}
+
+test "a shut valve leaks water only if there's steam, the brass is cold and the cup has room" {
+  expect leak(5001, 0, 1) == 1 and leak(5002, 0, 1) == 0
+  expect leak(0, 1999, 800) == 1 and leak(0, 2000, 800) == 0
+  expect leak(0, 0, 0) == 0
+}
