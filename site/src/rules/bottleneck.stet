@@ -13,7 +13,13 @@ pub fn Shortfalls.new() -> Shortfalls {
 
 pub fn Shortfalls.of_pipe(self, pipe: Pipe) -> Units { @by_pipe[Int(pipe)] }
 
-pub fn Shortfalls.total(self) -> Int { @by_pipe.sum() }
+pub fn Shortfalls.total(self) -> Int {
+  claim result == @sum()
+
+  @by_pipe.sum()
+}
+
+pub spec fn Shortfalls.sum(self) -> Int { Pipe.all.sum(pipe => @of_pipe(pipe)) }
 
 pub fn Shortfalls.add(edit self, more: ByPipe) {
   claim every pipe: Pipe { @of_pipe(pipe) == old @of_pipe(pipe) + more[Int(pipe)] }

@@ -37,6 +37,12 @@ pub type Logbook {
   verdict_ticks: Map<Verdict, Size> = Map(),
   ticks_of_rest: Int = longest_rest_ticks,
 }
+  claim every notes, chord in @chords { chord.notes == notes and notes.size >= 3 }
+
+  // The chords are never charged with more than the whole performance went without.
+  claim every pipe: Pipe {
+    @chords.values().sum(chord => chord.shortfalls.of_pipe(pipe)) <= @shortfalls.of_pipe(pipe)
+  }
 
 pub fn Logbook.new() -> Logbook { Logbook {} }
 
@@ -47,9 +53,21 @@ pub fn Logbook.record(edit self, tick: Tick) {
     @shortfalls.of_pipe(pipe) == old @shortfalls.of_pipe(pipe) + tick.flow.shortfalls[Int(pipe)]
   }
 
+  // Three or more open valves are a chord, which is charged with this tick. No other chord changes.
+  spec played = open_valves(tick, note_count)
+  claim if played.size >= 3 {
+    @chords.get(played) is some(chord) and is_charged(old @chords.get(played), chord, tick)
+  }
+
+  claim every notes: List<Note> {
+    (notes == played and played.size >= 3) or @chords.get(notes) == old @chords.get(notes)
+  }
+
   @shortfalls.add(tick.flow.shortfalls)
   var open = List<Note>()
   for note in 0..note_count {
+    invariant open == open_valves(tick, note)
+
     verdict = judge(tick.voices[note]) else continue
     open.push(note)
     @record_note(note, verdict)
@@ -58,6 +76,24 @@ pub fn Logbook.record(edit self, tick: Tick) {
   if open.size >= smallest_chord { @record_chord(open, tick) }
   @ticks_of_rest = if open.is_empty() { @ticks_of_rest + 1 } else { 0 }
   if @ticks_of_rest <= longest_rest_ticks { @advance_clock(tick.supply) }
+}
+
+// Those among the first `count` that were open, from the lowest up.
+spec fn open_valves(tick: Tick, count: Int) -> [Note] {
+  require 0 <= count <= note_count
+
+  if count == 0 { return [] }
+  note = count - 1
+  open_valves(tick, note) + (if tick.voices.get(note) == some(:shut) { [] } else { [note] })
+}
+
+spec fn is_charged(before: Chord?, after: Chord, tick: Tick) -> Bool {
+  after.ticks == (before?.ticks else 0) + 1
+    and after.delivered == (before?.delivered else 0) + tick.flow.loads[Int(Pipe.main)]
+    and every pipe: Pipe {
+      after.shortfalls.of_pipe(pipe)
+        == (before?.shortfalls.of_pipe(pipe) else 0) + tick.flow.shortfalls[Int(pipe)]
+    }
 }
 
 fn Logbook.record_note(edit self, note: Note, verdict: Verdict) {
@@ -73,6 +109,12 @@ fn Logbook.record_note(edit self, note: Note, verdict: Verdict) {
 }
 
 fn Logbook.record_chord(edit self, notes: List<Note>, tick: Tick) {
+  proved require notes.size >= 3
+  proved require every pipe: Pipe {
+    @chords.values().sum(chord => chord.shortfalls.of_pipe(pipe)) + tick.flow.shortfalls[Int(pipe)]
+      <= @shortfalls.of_pipe(pipe)
+  }
+
   edit chord = @chords.get_or_insert(notes, Chord { notes, shortfalls: Shortfalls() })
   chord.ticks += 1
   chord.delivered += tick.flow.loads[Int(Pipe.main)]
@@ -104,10 +146,30 @@ pub fn Logbook.to_roll(self) -> Roll {
 
 // The chords with the most notes, and among equals those that went shortest of steam.
 pub fn Logbook.biggest_chords(self) -> List<Chord> {
+  // It lists five of the chords that lasted 0.08 seconds, or all of them if there are fewer.
+  claim result.size == min(5, @chords.values().count(chord => chord.ticks >= 8))
+  claim every chord in result { chord.ticks >= 8 and @chords.get(chord.notes) == chord }
+
+  // They're in order, and none is listed twice or passed over for a lesser one.
+  claim every later in 0..result.size {
+    every earlier in 0..later {
+      not outranks(result[later], result[earlier]) and result[later].notes != result[earlier].notes
+    }
+  }
+
+  claim every _, chord in @chords {
+    chord.ticks < 8 or result.has(chord) or result.all(listed => not outranks(chord, listed))
+  }
+
   var chords = @chords.values().filter(chord => chord.ticks >= shortest_chord_ticks)
   chords.sort_by(chord => (-chord.notes.size, -chord.shortfalls.total()))
   chords.truncate(chords_reported)
   chords
+}
+
+spec fn outranks(chord: Chord, other: Chord) -> Bool {
+  if chord.notes.size != other.notes.size { return chord.notes.size > other.notes.size }
+  chord.shortfalls.sum() > other.shortfalls.sum()
 }
 
 // The share of the steam that it asked for which the pipes failed to bring.

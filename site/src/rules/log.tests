@@ -54,6 +54,36 @@ test "the biggest chords come first, without pairs or shapes that fingers passed
   expect log.biggest_chords().map(chord => chord.notes) == [[24, 26, 28, 31], [2, 5, 9], [0, 4, 7]]
 }
 
+test "only the five biggest chords are listed, whenever they were played" {
+  var log = Logbook()
+  for size in [3, 9, 4, 7, 5, 8, 6] { hold(edit log, List.filled_by(size, note => Note(note)), 10) }
+  expect log.biggest_chords().map(chord => chord.notes.size) == [9, 8, 7, 6, 5]
+}
+
+test "each chord is starved by its own worst pipe, whatever the bottleneck of the whole" {
+  var log = Logbook()
+  hold(edit log, [0, 4, 12], 100)
+  hold(edit log, [24, 25, 31], 10)
+  hold(edit log, [0, 4], 10)
+
+  // flow.tests works both chords out by hand. The pair is no chord, but counts toward the whole.
+  expect log.biggest_chords().map(chord => Pipe.all.map(pipe => chord.shortfalls.of_pipe(pipe)))
+    == [[400, 500, 0, 0, 0, 0, 0], [20, 0, 0, 0, 40, 0, 50]]
+  expect log.biggest_chords().map(chord => chord.shortfalls.bottleneck())
+    == [some(:bass), some(:treble)]
+  expect Pipe.all.map(pipe => log.shortfalls.of_pipe(pipe)) == [430, 550, 0, 0, 40, 0, 50]
+}
+
+test "a chord's brief soundings add up, and a choked whistle is one of its notes" {
+  var log = Logbook()
+  hold(edit log, [0, 1, 31], 4, supply: 400)
+  hold(edit log, [], 10)
+  expect log.biggest_chords().is_empty()
+  hold(edit log, [0, 1, 31], 4, supply: 400)
+  expect log.biggest_chords().map(chord => chord.notes) == [[0, 1, 31]]
+  expect log.ticks_judged(:choked) == 8
+}
+
 test "a long performance forgets its early notes, but not their shortfall" {
   var log = Logbook()
   hold(edit log, [0, 4, 12], 10)
