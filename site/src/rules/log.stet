@@ -38,6 +38,7 @@ pub type Logbook {
   ticks_of_rest: Int = longest_rest_ticks,
 }
   claim every notes, chord in @chords { chord.notes == notes and notes.size >= 3 }
+  claim @ticks >= 0 and every stroke in @strokes { stroke.start < stroke.end }
 
   // The chords are never charged with more than the whole performance went without.
   claim every pipe: Pipe {
@@ -63,10 +64,27 @@ pub fn Logbook.record(edit self, tick: Tick) {
     (notes == played and played.size >= 3) or @chords.get(notes) == old @chords.get(notes)
   }
 
+  // The strokes gain just this tick's open valves, and lose nothing from the last 90 seconds.
+  claim played.is_empty() or @ticks == old @ticks + 1
+  claim every note: Note {
+    every at: Int {
+      if at >= @oldest_kept() {
+        was_open(@strokes, note, at)
+          == (was_open(old @strokes, note, at) or (at == old @ticks and played.has(note)))
+      }
+    }
+  }
+
   @shortfalls.add(tick.flow.shortfalls)
   var open = List<Note>()
   for note in 0..note_count {
     invariant open == open_valves(tick, note)
+    invariant every other: Note {
+      every at: Int {
+        was_open(@strokes, other, at)
+          == (was_open(old @strokes, other, at) or (at == @ticks and open.has(other)))
+      }
+    }
 
     verdict = judge(tick.voices[note]) else continue
     open.push(note)
@@ -97,6 +115,13 @@ spec fn is_charged(before: Chord?, after: Chord, tick: Tick) -> Bool {
 }
 
 fn Logbook.record_note(edit self, note: Note, verdict: Verdict) {
+  claim every other: Note {
+    every at: Int {
+      was_open(@strokes, other, at)
+        == (was_open(old @strokes, other, at) or (at == @ticks and other == note))
+    }
+  }
+
   @verdict_ticks.get_or_insert(verdict, 0) += 1
   now = @ticks
   if @strokes.find_last_where(stroke => stroke.note == note) is some(index)
@@ -132,12 +157,33 @@ fn Logbook.advance_clock(edit self, pressure: Pressure) {
   @ticks += 1
 }
 
-pub fn Logbook.oldest_kept(self) -> Int { max(0, @ticks - kept_ticks) }
+pub fn Logbook.oldest_kept(self) -> Int {
+  claim result == max(0, @ticks - 9000)
+
+  max(0, @ticks - kept_ticks)
+}
+
+spec fn was_open(strokes: [Stroke], note: Note, at: Int) -> Bool {
+  any stroke in strokes { stroke.note == note and stroke.start <= at < stroke.end }
+}
 
 // The notes that are still kept, punched so that they can be played again.
 pub fn Logbook.to_roll(self) -> Roll {
+  // After the blank leader, it opens just the valves that were open, in their own time.
+  claim every note: Note {
+    every at: Int {
+      result.is_punched(note, at)
+        == (at >= leader_ticks and was_open(@strokes, note, @oldest_kept() + at - leader_ticks))
+    }
+  }
+
+  // No hole runs backward, or past the end of the paper.
+  claim every hole in result.holes { hole.start < hole.end < result.ticks }
+
+  // Old strokes are cleared only now and then, so a few may have ended before this.
   oldest = @oldest_kept()
-  Roll.of_holes(@strokes.map(stroke => Hole {
+  kept = @strokes.filter(stroke => stroke.end > oldest)
+  Roll.of_holes(kept.map(stroke => Hole {
     note: stroke.note,
     start: leader_ticks + max(0, stroke.start - oldest),
     end: leader_ticks + stroke.end - oldest,

@@ -100,3 +100,23 @@ test "a log is punched into a roll that opens the same valves, even where a note
   expect [299, 300, 309, 310, 319, 320].map(tick => roll.open_at(tick))
     == [[], [0, 7], [0, 7], [0], [0], []]
 }
+
+test "a long performance is replayed from ninety seconds before its end" {
+  var log = Logbook()
+  hold(edit log, [3], 100)
+  hold(edit log, [5], 4900)
+  hold(edit log, [7], 4500)
+
+  // The first 500 ticks are gone, so F4 is caught partway and G4 begins 4,500 ticks after it.
+  roll = log.to_roll()
+  expect roll.holes
+    == [Hole { note: 5, start: 300, end: 4800 }, Hole { note: 7, start: 4800, end: 9300 }]
+  expect roll.ticks == 9360
+}
+
+test "a note that has only just been forgotten leaves no hole in the replay" {
+  var log = Logbook()
+  hold(edit log, [3], 5)
+  hold(edit log, [5], 9005)
+  expect log.to_roll().holes == [Hole { note: 5, start: 300, end: 9300 }]
+}

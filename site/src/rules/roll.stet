@@ -18,12 +18,20 @@ pub data Roll { holes: List<Hole>, ticks: Int }
 pub data Phrase { melody: Text, harmony: Text }
 
 pub fn Roll.of_holes(take holes: List<Hole>) -> Roll {
+  claim result.holes == old holes and every hole in result.holes { hole.end < result.ticks }
+
   ticks = (holes.map(hole => hole.end).max() else 0) + trailer_ticks
   Roll { holes, ticks }
 }
 
 pub fn Roll.open_at(self, tick: Int) -> List<Note> {
+  claim every note: Note { result.has(note) == @is_punched(note, tick) }
+
   @holes.filter(hole => hole.start <= tick < hole.end).map(hole => hole.note)
+}
+
+pub spec fn Roll.is_punched(self, note: Note, tick: Int) -> Bool {
+  any hole in @holes { hole.note == note and hole.start <= tick < hole.end }
 }
 
 // The scores are part of the program, so a mistake in one is a panic.
