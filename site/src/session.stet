@@ -52,8 +52,7 @@ pub fn play_tune(tune: Tune) { play_roll(tune.roll(), tune.title) }
 
 // Plays the log's notes over, so that a change to the pipes can be heard.
 pub fn play_again() {
-  // The score of a long performance covers notes that are no longer kept.
-  score = if @logbook.oldest_kept() == 0 { some(@logbook.percent_judged(:in_tune)) } else { none }
+  score = @logbook.score_to_beat()
   close_overlay()
   play_roll(@logbook.to_roll(), copy @title)
   @score_to_beat = score

@@ -108,6 +108,24 @@ test "widening the bottleneck brings the same chord into tune when it's played a
   expect tab.texts(css(".tuning h3")) == ["100% in tune"]
 }
 
+test "a long performance is replayed from partway, and so isn't compared with last time" {
+  set_time_limit(180s)
+  tab = open_tab("/")
+  tab.set_frame_rate(5)
+  hold_for(tab, "p", 10s)
+  hold_for(tab, "]", 85s)
+  tab.press("shift+l")
+  tab.click("Play these notes again")
+
+  // The first five seconds are gone, so after three of blank paper E6 has five more to sound.
+  wait(7500ms)
+  expect keys_down(tab) == ["P"]
+  wait(1s)
+  expect keys_down(tab) == ["]"]
+  wait(86s)
+  expect tab.texts(css(".tuning h3")) == ["99% in tune"]
+}
+
 test "a third pipe can be widened only by giving up one of the other two" {
   tab = open_tab("/")
   hold_for(tab, "z", 200ms)

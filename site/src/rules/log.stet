@@ -64,6 +64,11 @@ pub fn Logbook.record(edit self, tick: Tick) {
     (notes == played and played.size >= 3) or @chords.get(notes) == old @chords.get(notes)
   }
 
+  // Each open whistle counts once, toward its own verdict.
+  claim every verdict: Verdict {
+    @ticks_judged(verdict) == old @ticks_judged(verdict) + judged(tick, verdict, note_count)
+  }
+
   // The strokes gain just this tick's open valves, and lose nothing from the last 90 seconds.
   claim played.is_empty() or @ticks == old @ticks + 1
   claim every note: Note {
@@ -79,6 +84,10 @@ pub fn Logbook.record(edit self, tick: Tick) {
   var open = List<Note>()
   for note in 0..note_count {
     invariant open == open_valves(tick, note)
+    invariant every kind: Verdict {
+      @ticks_judged(kind) == old @ticks_judged(kind) + judged(tick, kind, note)
+    }
+
     invariant every other: Note {
       every at: Int {
         was_open(@strokes, other, at)
@@ -103,6 +112,14 @@ spec fn open_valves(tick: Tick, count: Int) -> [Note] {
   if count == 0 { return [] }
   note = count - 1
   open_valves(tick, note) + (if tick.voices.get(note) == some(:shut) { [] } else { [note] })
+}
+
+spec fn judged(tick: Tick, verdict: Verdict, count: Int) -> Int {
+  require 0 <= count <= note_count
+
+  if count == 0 { return 0 }
+  is_so = tick.voices.get(count - 1) is some(voice) and judge(voice) == verdict
+  judged(tick, verdict, count - 1) + (if is_so { 1 } else { 0 })
 }
 
 spec fn is_charged(before: Chord?, after: Chord, tick: Tick) -> Bool {
@@ -190,6 +207,14 @@ pub fn Logbook.to_roll(self) -> Roll {
   }))
 }
 
+// The score that a replay is compared with. A long performance has none, since its score covers
+// notes that are no longer kept.
+pub fn Logbook.score_to_beat(self) -> Int? {
+  claim result == if @ticks <= 9000 { some(@percent_judged(:in_tune)) } else { none }
+
+  if @oldest_kept() == 0 { @percent_judged(:in_tune) } else { none }
+}
+
 // The chords with the most notes, and among equals those that went shortest of steam.
 pub fn Logbook.biggest_chords(self) -> List<Chord> {
   // It lists five of the chords that lasted 0.08 seconds, or all of them if there are fewer.
@@ -220,6 +245,8 @@ spec fn outranks(chord: Chord, other: Chord) -> Bool {
 
 // The share of the steam that it asked for which the pipes failed to bring.
 pub fn Chord.percent_short(self) -> Int {
+  claim is_percent(result, @shortfalls.sum(), @shortfalls.sum() + @delivered)
+
   percent(@shortfalls.total(), @shortfalls.total() + @delivered)
 }
 
@@ -227,6 +254,8 @@ pub fn Chord.percent_short(self) -> Int {
 pub fn Logbook.ticks_judged(self, verdict: Verdict) -> Int { @verdict_ticks.get(verdict) else 0 }
 
 pub fn Logbook.percent_judged(self, verdict: Verdict) -> Int {
+  claim is_percent(result, @ticks_judged(verdict), @verdict_ticks.values().sum())
+
   percent(@ticks_judged(verdict), @verdict_ticks.values().sum())
 }
 
@@ -239,4 +268,8 @@ pub fn Logbook.worst_fault(self) -> Verdict? {
 // Rounds down, so that 100 means all of it.
 fn percent(part: Int, whole: Int) -> Int {
   if whole == 0 { 0 } else { part * 100 / whole }
+}
+
+spec fn is_percent(figure: Int, part: Int, whole: Int) -> Bool {
+  if whole == 0 { figure == 0 } else { figure * whole <= 100 * part < (figure + 1) * whole }
 }

@@ -120,3 +120,12 @@ test "a note that has only just been forgotten leaves no hole in the replay" {
   hold(edit log, [5], 9005)
   expect log.to_roll().holes == [Hole { note: 5, start: 300, end: 9300 }]
 }
+
+test "a performance has a score to beat only while all of its notes are kept" {
+  var log = Logbook()
+  hold(edit log, [5], 1, supply: 500)
+  hold(edit log, [5], 8999)
+  expect log.score_to_beat() == 99
+  hold(edit log, [5], 1)
+  expect log.score_to_beat() is none
+}
