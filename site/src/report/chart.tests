@@ -29,6 +29,13 @@ test "a long performance shows its last ninety seconds, and a brief fault isn't 
   wait(95s)
   tab.press("shift+l")
   expect tab.texts(css(".length")) == ["The last 90.0 seconds"]
+
+  // G6 is still held at the end, and both plots run for the 9,000 ticks up to there.
+  held = tab.attribute(css(".notes [data-verdict=in_tune]"), "d") else ""
+  end = held.cut_last('H').1?.to_int() else panic("G6 isn't drawn")
+  expect 9450 <= end <= 9500
+  expect tab.attribute(css(".notes"), "viewBox") == "{end - 9000} 0 9000 33"
+  expect tab.attribute(css(".pressure"), "viewBox") == "{end - 9000} -4 9000 104"
   expect tab.texts(css(".share[data-verdict=sagging]")) == ["Sagging under 1%"]
   expect tab.attribute(css(".notes [data-verdict=sagging]"), "d") == ""
 }

@@ -42,6 +42,28 @@ test "a chord's shortfall is put down to the pipes that lost the pressure" {
   expect tab.has_text(css(".tuning"), "Low pressure was the main fault.")
 }
 
+test "five chords are listed, each with the pipe that starved it" {
+  set_time_limit(120s)
+  tab = open_tab("/")
+  for chord in ["z x c", "z x c v", "q w e", "q w e r", "i o p ]", "z q i"] {
+    hold_for(tab, chord, 200ms)
+    wait(100ms)
+  }
+
+  // In a tick the chords of four go about 44, 13 and 15 units short, and the others 18, 6 and 2.
+  tab.press("shift+l")
+  expect tab.texts(css(".chords tbody td:first-child"))
+    == ["C4 D4 E4 F4", "C6 D6 E6 G6", "C5 D5 E5 F5", "C4 D4 E4", "C5 D5 E5"]
+  expect tab.texts(css(".chords tbody td:last-child"))
+    == ["Bass branch", "Treble branch", "Midship run", "Bass branch", "Midship run"]
+}
+
+test "each fault has its own remedy" {
+  expect Verdict.all[1..].map(fault => remedy(fault).cut_text(" the main fault").0)
+    == ["Cold brass was", "Low pressure was", "Water was", "Choked whistles were"]
+  expect remedy(none).starts_with("Not a sour note.")
+}
+
 test "the log can be read again, until the next note begins a new page" {
   tab = open_tab("/")
   hold_for(tab, "z c b", 200ms)

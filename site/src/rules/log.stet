@@ -260,6 +260,14 @@ pub fn Logbook.percent_judged(self, verdict: Verdict) -> Int {
 }
 
 pub fn Logbook.worst_fault(self) -> Verdict? {
+  // It's the fault that was heard for longest, and there's none just when every note was in tune.
+  claim every fault: Verdict {
+    fault == :in_tune
+      or @ticks_judged(fault) <= (if result is some(worst) { @ticks_judged(worst) } else { 0 })
+  }
+
+  claim if result is some(worst) { worst != :in_tune and @ticks_judged(worst) > 0 }
+
   Verdict.all
     .filter(verdict => verdict != :in_tune and @ticks_judged(verdict) > 0)
     .max_by(verdict => @ticks_judged(verdict))

@@ -30,6 +30,8 @@ test "a note is split where its verdict changes, and each part is counted" {
   expect Verdict.all.map(verdict => log.percent_judged(verdict)) == [50, 0, 30, 0, 20]
   expect log.worst_fault() == :sagging
   expect log.readings.map(reading => reading.pressure) == [1000, 1000, 1000, 500, 300]
+  hold(edit log, [0], 11, supply: 300)
+  expect log.worst_fault() == :choked
 }
 
 test "a chord that's played twice is one chord, with the shortfall of both times" {
