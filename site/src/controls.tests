@@ -39,6 +39,17 @@ test "stoking opens the fire door, and too much of it lifts the safety valve" {
   expect advice(tab).starts_with("The boiler is full.")
 }
 
+test "a chore's button is dimmed just while that chore is under way" {
+  (chore, time) = each(("Stoke", 500ms), ("Drain", 1200ms))
+  tab = open_tab("/")
+  expect tab.attribute(chore, "aria-disabled") != "true"
+  tab.click(chore)
+  wait(time - 100ms)
+  expect tab.attribute(chore, "aria-disabled") == "true"
+  wait(200ms)
+  expect tab.attribute(chore, "aria-disabled") != "true"
+}
+
 test "the page asks for coal when the boiler is low, and for patience once it has some" {
   set_time_limit(120s)
   tab = open_tab("/")

@@ -24,6 +24,16 @@ test "a browser's shortcut plays nothing" {
   expect keys_down(tab) == ["C"]
 }
 
+test "a held key is let go when Command goes down, since a Mac then hides its release" {
+  tab = open_tab("/")
+  tab.key_down("z")
+  wait(200ms)
+  expect keys_down(tab) == ["Z"]
+  tab.key_down("meta")
+  wait(50ms)
+  expect keys_down(tab) == []
+}
+
 test "a held key is let go when the player leaves the tab" {
   tab = open_tab("/")
   tab.key_down("z")

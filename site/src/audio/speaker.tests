@@ -35,6 +35,15 @@ test "each of the 32 keys sounds its own whistle, and no other" {
   }
 }
 
+test "the mouse or a finger starts the sound too, both going down and coming up" {
+  tab = open_tab("/")
+  tab.point_at("C4", 20.0, 110.0)
+  tab.pointer_down()
+  expect Speakers.wake.calls.size == 1
+  tab.pointer_up()
+  expect Speakers.wake.calls.size == 2
+}
+
 test "the slider sets the volume" {
   tab = open_tab("/")
   tab.click("Stoke")

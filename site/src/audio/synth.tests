@@ -113,6 +113,20 @@ test "water breaks up the note" {
   expect amplitude_at(wet, 880.0) < 0.7 * amplitude_at(steady(a5(:speaking(in_tune))), 880.0)
 }
 
+test "the least water that the log calls sputtering can be heard" {
+  damp = steady(a5(:speaking(Tone { ..in_tune, sputter: 1 })))
+  expect amplitude_at(damp, 880.0) < 0.8 * amplitude_at(steady(a5(:speaking(in_tune))), 880.0)
+}
+
+test "the lowest whistle is heard on the left and the highest on the right, but both reach each ear" {
+  (note, near_ear) = each((0, 0), (31, 1))
+  var synth = Synth(rate), block = List.filled(4096, F32(0.0))
+  synth.follow(solo(Note(note), :speaking(in_tune)))
+  synth.fill(edit block)
+  ears = [0, 1].map(ear => peak(block.chunks(2).map(pair => F64(pair[ear]))))
+  expect 1.5 < ears[near_ear] / ears[1 - near_ear] < 3.0
+}
+
 test "an idle organ is silent, and each chore can be heard" {
   expect peak(steady(Cue {})) == 0.0
   for cue in [Cue { is_draining: true }, Cue { is_blowing_off: true }, Cue { is_stoking: true }] {

@@ -13,6 +13,12 @@ test "a shovelful makes no steam until the door shuts, and then burns away" {
   expect fire.coal == 0
 }
 
+test "each tick burns an eight-hundredth of the coal, rounded up" {
+  var fire = Fire { coal: 36_000 }
+  expect fire.burn(900) == 360 and fire.coal == 35_955
+  expect fire.burn(799) == 359 + 60 and fire.coal == 35_910
+}
+
 test "a second shovel has to wait for the first" {
   var fire = Fire()
   fire.stoke()

@@ -10,6 +10,15 @@ test "the quickest tap opens its valve for a tenth of a second" {
   expect open_after(edit hands, 10) == [0] and hands.tick() == []
 }
 
+test "a key that repeats while it's held doesn't make its note linger" {
+  var hands = Hands()
+  hands.press(:key("KeyZ"), 0)
+  _ = open_after(edit hands, 50)
+  hands.press(:key("KeyZ"), 0)
+  hands.lift(:key("KeyZ"))
+  expect hands.tick() == []
+}
+
 test "a note that two fingers hold lasts until both have lifted" {
   var hands = Hands()
   hands.press(:key("KeyZ"), 0)
