@@ -2,7 +2,7 @@
 // each one after it gets the pressure that's left in the pipes on its route.
 import ./notes { Note, appetite, greatest_appetite, note_count }
 import ./pipes { Pipe, Refit, pipe_count, pipe_loss, route }
-import ./plumbing { carried, cost, demand, left_after, served, sharers, toll }
+import ./plumbing { carried, cost, demand, left_after, served, sharers, toll, upstream }
 import ./units { Pressure, Units }
 
 // An amount of steam for each pipe, in the order of `Pipe.all`.
@@ -53,6 +53,8 @@ pub fn share(supply: Pressure, open: [Note], refit: Refit) -> Flow {
   for note in 0..note_count {
     invariant if open.all(other => other >= note) { flow.loads.all(load => load == 0) }
     invariant flow.pressures == served(supply, open, refit, note)
+
+    // The pipes carry steam for just the whistles that have been served, as `serve` requires.
     invariant every pipe: Pipe { flow.loads[Int(pipe)] == carried(pipe, flow.pressures) }
     invariant every pipe: Pipe {
       flow.shortfalls[Int(pipe)] == cost(pipe, supply, open, refit, note)
@@ -78,6 +80,7 @@ pub proof fn farther_valves_are_not_felt(
   require every nearer in 0..=note { open.has(nearer) == other.has(nearer) }
   claim share(supply, open, refit).pressures[note] == share(supply, other, refit).pressures[note]
 
+  // The two agree as far as this whistle, and serving the rest changes neither.
   plumbing.only_nearer_valves_count(supply, open, other, refit, note + 1)
   plumbing.served_in_order(supply, open, refit, note + 1, note_count)
   plumbing.served_in_order(supply, other, refit, note + 1, note_count)
@@ -141,6 +144,8 @@ fn Flow.serve(edit self, note: Note, supply: Pressure, refit: Refit) -> Pressure
           + (if Int(other) < index { toll(other, note, supply, refit, @pressures) } else { 0 })
     }
 
+    // The table lists each pipe after those that feed it.
+    proof passes_in_order(note, index)
     if not pipe.feeds(note) { continue }
     left = max(0, pressure - refit.loss(pipe, @loads[index]))
     @shortfalls[index] += appetite(note, pressure) - appetite(note, left)
@@ -156,3 +161,14 @@ fn Flow.serve(edit self, note: Note, supply: Pressure, refit: Refit) -> Pressure
 
 // The part of a whistle's route that lies among the first `count` of the pipes.
 spec fn passed(note: Note, count: Int) -> [Pipe] { route(note).filter(pipe => Int(pipe) < count) }
+
+proof fn passes_in_order(note: Note, index: Int) {
+  require 0 <= index < pipe_count
+
+  spec pipe = Pipe.all[index]
+  claim if route(note).has(pipe) {
+    passed(note, index) == upstream(pipe) and passed(note, index + 1) == upstream(pipe) + [pipe]
+  } else {
+    passed(note, index + 1) == passed(note, index)
+  }
+}

@@ -67,7 +67,7 @@ pub spec fn toll(
 }
 
 // The pipes that lie between the boiler and this one.
-spec fn upstream(pipe: Pipe) -> [Pipe] {
+pub spec fn upstream(pipe: Pipe) -> [Pipe] {
   match pipe {
     :main => []
     :bass | :midship => [:main]
