@@ -29,7 +29,9 @@ view Page() {
       <Scene/>
       <header>
         <h1>"The Riverboat Steam Organ"</h1>
-        <p class="advice" role="status">{advise(session.organ, session.roll is not none).text}</p>
+        <p class="advice" role="status">
+          {advise(session.organ, session.recital.piece is not none).text}
+        </p>
         <p class="pocket-gauge">"{psi(session.organ.boiler.pressure())} psi"</p>
       </header>
     </div>

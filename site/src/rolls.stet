@@ -11,9 +11,9 @@ const reading_head = 60
 
 pub view Rolls() {
   <div class="rolls">
-    if session.roll is some(roll) {
-      <span class="title">{session.title}</span>
-      <Paper roll={roll}/>
+    if session.recital.piece is some(piece) {
+      <span class="title">{piece.title}</span>
+      <Paper roll={piece.roll}/>
       <button class="stop" aria-label="Stop the roll" on.click={session.stop_roll()}>"Stop"</button>
     } else {
       <span class="title invitation">"Or let a roll play:"</span>
@@ -38,7 +38,11 @@ view Paper(roll: Roll) {
     role="img"
     aria-label="The notes and rests that are coming"
   >
-    <path class="holes" d={@holes} transform="translate({reading_head - session.roll_position} 0)"/>
+    <path
+      class="holes"
+      d={@holes}
+      transform="translate({reading_head - session.recital.position} 0)"
+    />
     <path class="head" d="M {reading_head} 0 V {note_count + 3}"/>
   </svg>
 }

@@ -26,29 +26,31 @@ fn spare_bore(refit: Refit) -> Text {
 }
 
 pub view Report() {
+  live page = session.recital.page
+
   <Dialog class="report" aria-label="The engineer's log" on.close={session.close_overlay()}>
     <header>
       <hgroup>
         <p>"The engineer's log"</p>
         <h2>
-          if session.logbook.is_empty() { "A blank page" } else { "{session.title}" }
+          if @page.logbook.is_empty() { "A blank page" } else { "{@page.title}" }
         </h2>
       </hgroup>
       <button class="ghost icon" aria-label="Close" on.click={session.close_overlay()}>
         <Icon name={icons.x}/>
       </button>
     </header>
-    if session.logbook.is_empty() {
+    if @page.logbook.is_empty() {
       <p>"Play some chords or a roll, and come back to see which pipe starved them."</p>
     } else {
       <div class="findings">
-        <Blame log={session.logbook}/>
-        <Tuning log={session.logbook}/>
+        <Blame log={@page.logbook}/>
+        <Tuning log={@page.logbook} score_to_beat={@page.score_to_beat}/>
       </div>
-      <Chart log={session.logbook}/>
+      <Chart log={@page.logbook}/>
       <div class="tables">
-        <PipeTable shortfalls={session.logbook.shortfalls}/>
-        <ChordTable chords={session.logbook.biggest_chords()}/>
+        <PipeTable shortfalls={@page.logbook.shortfalls}/>
+        <ChordTable chords={@page.logbook.biggest_chords()}/>
       </div>
       <footer>
         <p class="spare">{spare_bore(session.organ.refit)}</p>
@@ -76,12 +78,12 @@ view Blame(log: Logbook) {
   </section>
 }
 
-view Tuning(log: Logbook) {
+view Tuning(log: Logbook, score_to_beat: Int?) {
   <section class="tuning">
     <h3>
       <b>"{log.percent_judged(:in_tune)}%"</b>
       " in tune"
-      if session.score_to_beat is some(score) { <small>" ({score}% last time)"</small> }
+      if score_to_beat is some(score) { <small>" ({score}% last time)"</small> }
     </h3>
     <p>{remedy(log.worst_fault())}</p>
   </section>

@@ -14,8 +14,8 @@ const reddest_loss = 250.0
 const bluest_cents = 50.0
 
 // The pipe that the log blamed stays marked until the next performance begins.
-live bottleneck = if session.is_log_finished {
-  session.logbook.shortfalls.bottleneck()
+live bottleneck = if session.recital.is_page_finished {
+  session.recital.page.logbook.shortfalls.bottleneck()
 } else {
   none
 }

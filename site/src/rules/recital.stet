@@ -1,0 +1,69 @@
+// The roll that's playing, and the page of the log that the organ's notes are written on.
+import ./log { Logbook }
+import ./notes { Note }
+import ./organ { Organ, Tick }
+import ./roll { Roll }
+import ./tunes { Tune }
+
+const own_title = "Your own playing"
+
+pub data Piece { title: Text, roll: Roll }
+
+pub data LogPage {
+  title: Text = own_title,
+  logbook: Logbook = Logbook(),
+  score_to_beat: Int? = none,
+}
+
+// A page is finished when it's read, and the next note or roll begins a new one. `position` is how
+// many ticks of the piece have gone by.
+pub type Recital {
+  pub readonly page: LogPage = LogPage {},
+  pub readonly is_page_finished: Bool = true,
+  pub readonly piece: Piece? = none,
+  pub readonly position: Int = 0,
+}
+
+pub fn Recital.new() -> Recital { Recital {} }
+
+pub fn Recital.play_tune(edit self, tune: Tune) {
+  @play(Piece { title: tune.title, roll: tune.roll() })
+}
+
+// Plays the page's notes over, so that a change to the pipes can be heard.
+pub fn Recital.play_again(edit self) {
+  score = @page.logbook.score_to_beat()
+  @play(Piece { title: @page.title, roll: @page.logbook.to_roll() })
+  @page.score_to_beat = score
+}
+
+fn Recital.play(edit self, take piece: Piece) {
+  @page = LogPage { title: piece.title }
+  @is_page_finished = false
+  @piece = piece
+  @position = 0
+}
+
+// Stops any roll, and finishes the page.
+pub fn Recital.finish(edit self) {
+  @piece = none
+  @is_page_finished = true
+}
+
+pub fn Recital.has_roll_run_out(self) -> Bool {
+  @piece is some(piece) and @position >= piece.roll.ticks
+}
+
+// Plays the organ for a tick, with the valves that the player holds and those that the roll opens.
+pub fn Recital.tick(edit self, edit organ: Organ, held: [Note]) -> Tick {
+  open = held + (@piece?.roll.open_at(@position) else [])
+  tick = organ.tick(open)
+  if @is_page_finished and not open.is_empty() {
+    @page = LogPage {}
+    @is_page_finished = false
+  }
+
+  if not @is_page_finished { @page.logbook.record(tick) }
+  if @piece is not none { @position += 1 }
+  tick
+}
