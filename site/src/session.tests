@@ -45,3 +45,23 @@ test "reading the log stops the roll, whose title stays for a replay but not for
   tab.press("shift+l")
   expect tab.texts(css("dialog h2")) == ["Your own playing"]
 }
+
+test "a roll or a replay that's stopped before its first note leaves the log's page as it was" {
+  is_replay = each(true, false)
+  tab = open_tab("/")
+  hold_for(tab, "z c b", 200ms)
+  tab.press("shift+l")
+  page = tab.texts(css("dialog"))
+  if is_replay {
+    tab.click("Play these notes again")
+  } else {
+    tab.press("escape")
+    tab.click("Daisy Bell")
+  }
+
+  wait(1s)
+  tab.click("Stop the roll")
+  expect tab.count(css("dialog")) == 0
+  tab.press("shift+l")
+  expect tab.texts(css("dialog h2")) == ["Your own playing"] and tab.texts(css("dialog")) == page
+}
