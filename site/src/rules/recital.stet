@@ -2,6 +2,7 @@
 import ./log { Logbook }
 import ./notes { Note }
 import ./organ { Organ, Tick }
+import ./pipes { Pipe }
 import ./roll { Roll }
 import ./tunes { Tune }
 
@@ -16,7 +17,7 @@ pub data LogPage {
 }
 
 // A page is finished when it's read, and the next note or roll begins a new one. `position` is how
-// many ticks of the piece have gone by.
+// many ticks of the piece have gone by. Only `tick` may change the page, as each method claims.
 pub type Recital {
   pub readonly page: LogPage = LogPage {},
   pub readonly is_page_finished: Bool = true,
@@ -27,11 +28,15 @@ pub type Recital {
 pub fn Recital.new() -> Recital { Recital {} }
 
 pub fn Recital.play_tune(edit self, tune: Tune) {
+  claim identical(@page, old @page)
+
   @play(Piece { title: tune.title, roll: tune.roll() })
 }
 
 // Plays the page's notes over, so that a change to the pipes can be heard.
 pub fn Recital.play_again(edit self) {
+  claim identical(@page, old @page)
+
   score = @page.logbook.score_to_beat()
   @play(Piece { title: @page.title, roll: @page.logbook.to_roll() })
   @page.score_to_beat = score
@@ -46,6 +51,8 @@ fn Recital.play(edit self, take piece: Piece) {
 
 // Stops any roll, and finishes the page.
 pub fn Recital.finish(edit self) {
+  claim identical(@page, old @page)
+
   @piece = none
   @is_page_finished = true
 }
@@ -56,6 +63,18 @@ pub fn Recital.has_roll_run_out(self) -> Bool {
 
 // Plays the organ for a tick, with the valves that the player holds and those that the roll opens.
 pub fn Recital.tick(edit self, edit organ: Organ, held: [Note]) -> Tick {
+  // A finished page is kept as it is until a valve opens, and only then gives way to a new one.
+  spec is_silent = every voice in result.voices { voice == :shut }
+  claim @is_page_finished == (old @is_page_finished and is_silent)
+  claim if @is_page_finished { identical(@page, old @page) }
+
+  // Each tick's shortfall goes on the page, which starts from nothing and loses none of it.
+  claim @is_page_finished or every pipe: Pipe {
+    @page.logbook.shortfalls.of_pipe(pipe)
+      == (if old @is_page_finished { 0 } else { old @page.logbook.shortfalls.of_pipe(pipe) })
+        + result.flow.shortfalls[Int(pipe)]
+  }
+
   open = held + (@piece?.roll.open_at(@position) else [])
   tick = organ.tick(open)
   if @is_page_finished and not open.is_empty() {
