@@ -43,9 +43,9 @@ pub fn play_again() {
   @recital.play_again()
 }
 
-// A roll that's stopped before its first note leaves nothing to read.
+// A roll that's stopped before its first note leaves nothing new to read.
 pub fn stop_roll() {
-  if @recital.page.logbook.is_empty() { @recital.finish() } else { open_log() }
+  if @recital.is_page_finished { @recital.finish() } else { open_log() }
 }
 
 pub fn open_log() {

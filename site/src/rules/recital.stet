@@ -8,7 +8,7 @@ import ./tunes { Tune }
 
 const own_title = "Your own playing"
 
-pub data Piece { title: Text, roll: Roll }
+pub data Piece { title: Text, roll: Roll, score_to_beat: Int? = none }
 
 pub data LogPage {
   title: Text = own_title,
@@ -16,8 +16,8 @@ pub data LogPage {
   score_to_beat: Int? = none,
 }
 
-// A page is finished when it's read, and the next note or roll begins a new one. `position` is how
-// many ticks of the piece have gone by. Only `tick` may change the page, as each method claims.
+// A page is finished when it's read or a roll starts, and only the next note replaces it.
+// `position` is how many ticks of the piece have gone by.
 pub type Recital {
   pub readonly page: LogPage = LogPage {},
   pub readonly is_page_finished: Bool = true,
@@ -37,21 +37,22 @@ pub fn Recital.play_tune(edit self, tune: Tune) {
 pub fn Recital.play_again(edit self) {
   claim identical(@page, old @page)
 
-  score = @page.logbook.score_to_beat()
-  @play(Piece { title: @page.title, roll: @page.logbook.to_roll() })
-  @page.score_to_beat = score
+  @play(Piece {
+    title: @page.title,
+    roll: @page.logbook.to_roll(),
+    score_to_beat: @page.logbook.score_to_beat(),
+  })
 }
 
 fn Recital.play(edit self, take piece: Piece) {
-  @page = LogPage { title: piece.title }
-  @is_page_finished = false
+  @is_page_finished = true
   @piece = piece
   @position = 0
 }
 
 // Stops any roll, and finishes the page.
 pub fn Recital.finish(edit self) {
-  claim identical(@page, old @page)
+  claim identical(@page, old @page) and @is_page_finished and @piece is none
 
   @piece = none
   @is_page_finished = true
@@ -78,7 +79,7 @@ pub fn Recital.tick(edit self, edit organ: Organ, held: [Note]) -> Tick {
   open = held + (@piece?.roll.open_at(@position) else [])
   tick = organ.tick(open)
   if @is_page_finished and not open.is_empty() {
-    @page = LogPage {}
+    @page = LogPage { title: @piece?.title else own_title, score_to_beat: @piece?.score_to_beat }
     @is_page_finished = false
   }
 

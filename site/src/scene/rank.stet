@@ -14,7 +14,7 @@ const reddest_loss = 250.0
 const bluest_cents = 50.0
 
 // The pipe that the log blamed stays marked until the next performance begins.
-live bottleneck = if session.recital.is_page_finished {
+live bottleneck = if session.recital.is_page_finished and session.recital.piece is none {
   session.recital.page.logbook.shortfalls.bottleneck()
 } else {
   none
