@@ -160,3 +160,18 @@ test "a third pipe can be widened only by giving up one of the other two" {
   tab.click("Widen the Bass branch")
   expect tab.texts(css(".pipe.wide text")) == ["Bass branch", "Aft run"]
 }
+
+test "a replay that's stopped partway can still be played again in full" {
+  tab = open_tab("/")
+  hold_for(tab, "p", 500ms)
+  hold_for(tab, "z c b", 500ms)
+  tab.press("shift+l")
+  tab.click("Play these notes again")
+  wait(3300ms)
+  tab.click("Stop the roll")
+  tab.click(css("dialog footer button"))
+  wait(3300ms)
+  expect keys_down(tab) == ["P"]
+  wait(500ms)
+  expect keys_down(tab) == ["Z", "C", "B"]
+}
