@@ -1,0 +1,67 @@
+// Each of these is played for up to a quarter of a second. With no notes it's a rest.
+type Keys = List<Note> where it.size <= 4
+data Beat { keys: Keys, ticks: u8 }
+type Beats = List<Beat> where it.size <= 4
+
+// The valves that were open in each tick.
+type Heard = List<List<Note>>
+
+fn listen(edit recital: Recital, edit organ: Organ, edit heard: Heard, held: [Note]) {
+  voices = recital.tick(edit organ, held).voices
+  heard.push(List.filled_by(voices.size, note => Note(note)).filter(note => voices[note] != :shut))
+}
+
+fn without_last_rest(take heard: Heard) -> Heard {
+  while heard.last() is some(open) and open.is_empty() { _ = heard.pop() }
+  heard
+}
+
+// Plays a chord that sags and then the beats, and returns what a replay of them should sound like.
+fn perform(edit recital: Recital, edit organ: Organ, beats: [Beat]) -> Heard {
+  var heard: Heard = List.filled(300, [])
+  for _ in 0..5 { listen(edit recital, edit organ, edit heard, [0, 4, 7]) }
+  for beat in beats {
+    for _ in 0..=beat.ticks / 10 { listen(edit recital, edit organ, edit heard, beat.keys) }
+  }
+
+  recital.finish()
+  without_last_rest(heard)
+}
+
+// Replays the page until the roll runs out or `limit` ticks have gone by. The player holds `along`
+// for the one tick `along_at`.
+fn replay(
+  edit recital: Recital,
+  edit organ: Organ,
+  limit: Int = 10_000,
+  along: [Note] = [],
+  along_at: Int = 0,
+) -> Heard {
+  var heard: Heard = []
+  recital.play_again()
+  while heard.size < limit and not recital.has_roll_run_out() {
+    listen(edit recital, edit organ, edit heard, if heard.size == along_at { along } else { [] })
+  }
+
+  recital.finish()
+  without_last_rest(heard)
+}
+
+// A replay that's stopped this many ticks before its last note would have ended.
+data Interruption { ticks_early: u8, along: Keys, along_ticks_earlier: u8 }
+type Interruptions = List<Interruption> where it.size <= 3
+
+test "however its replays are broken off, every note of a performance can still be heard" (
+  beats: Beats,
+  interruptions: Interruptions,
+) {
+  var recital = Recital(), organ = Organ()
+  performed = perform(edit recital, edit organ, beats)
+  for stop in interruptions {
+    limit = performed.size - 1 - stop.ticks_early / 4
+    along_at = limit - 1 - stop.along_ticks_earlier / 4
+    _ = replay(edit recital, edit organ, limit: limit, along: stop.along, along_at: along_at)
+  }
+
+  expect replay(edit recital, edit organ) == performed
+}
