@@ -45,7 +45,7 @@ pub view Report() {
     } else {
       <div class="findings">
         <Blame log={@page.logbook}/>
-        <Tuning log={@page.logbook} score_to_beat={@page.score_to_beat}/>
+        <Tuning log={@page.logbook} score_to_beat={@page.score_to_beat()}/>
       </div>
       <Chart log={@page.logbook}/>
       <div class="tables">
@@ -56,7 +56,7 @@ pub view Report() {
         <p class="spare">{spare_bore(session.organ.refit)}</p>
         <button class="primary" on.click={session.play_again()}>
           <Icon name={icons.rotate_ccw}/>
-          "Play these notes again"
+          if @page.is_cut_short() { "Play all the notes again" } else { "Play these notes again" }
         </button>
       </footer>
     }

@@ -169,7 +169,7 @@ test "a replay that's stopped partway can still be played again in full" {
   tab.click("Play these notes again")
   wait(3300ms)
   tab.click("Stop the roll")
-  tab.click(css("dialog footer button"))
+  tab.click("Play all the notes again")
   wait(3300ms)
   expect keys_down(tab) == ["P"]
   wait(500ms)

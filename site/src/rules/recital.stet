@@ -8,12 +8,36 @@ import ./tunes { Tune }
 
 const own_title = "Your own playing"
 
-pub data Piece { title: Text, roll: Roll, score_to_beat: Int? = none }
+// A tune from the shelf, or the replay of an earlier page.
+pub data Piece { title: Text, roll: Roll, is_replay: Bool = false, score_to_beat: Int? = none }
 
-pub data LogPage {
-  title: Text = own_title,
-  logbook: Logbook = Logbook(),
-  score_to_beat: Int? = none,
+// A replay is whole once its last note has been heard to the end.
+pub data Replay { piece: Piece, is_whole: Bool = false }
+
+pub data LogPage { title: Text = own_title, logbook: Logbook = Logbook(), replay: Replay? = none }
+
+fn LogPage.new(piece: Piece?) -> LogPage {
+  playing = piece else return LogPage {}
+  LogPage {
+    title: playing.title,
+    replay: if playing.is_replay { Replay { piece: playing } } else { none },
+  }
+}
+
+// A replay that was stopped early has only some of the notes, and mustn't take the place of them
+// all.
+pub fn LogPage.is_cut_short(self) -> Bool { @replay is some(replay) and not replay.is_whole }
+
+pub fn LogPage.score_to_beat(self) -> Int? { @replay?.piece.score_to_beat }
+
+fn LogPage.to_piece(self) -> Piece {
+  if @replay is some(replay) and not replay.is_whole { return replay.piece }
+  Piece {
+    title: @title,
+    roll: @logbook.to_roll(),
+    is_replay: true,
+    score_to_beat: @logbook.score_to_beat(),
+  }
 }
 
 // A page is finished when it's read or a roll starts, and only the next note replaces it.
@@ -37,11 +61,7 @@ pub fn Recital.play_tune(edit self, tune: Tune) {
 pub fn Recital.play_again(edit self) {
   claim identical(@page, old @page)
 
-  @play(Piece {
-    title: @page.title,
-    roll: @page.logbook.to_roll(),
-    score_to_beat: @page.logbook.score_to_beat(),
-  })
+  @play(@page.to_piece())
 }
 
 fn Recital.play(edit self, take piece: Piece) {
@@ -79,11 +99,16 @@ pub fn Recital.tick(edit self, edit organ: Organ, held: [Note]) -> Tick {
   open = held + (@piece?.roll.open_at(@position) else [])
   tick = organ.tick(open)
   if @is_page_finished and not open.is_empty() {
-    @page = LogPage { title: @piece?.title else own_title, score_to_beat: @piece?.score_to_beat }
+    @page = LogPage(@piece)
     @is_page_finished = false
   }
 
-  if not @is_page_finished { @page.logbook.record(tick) }
   if @piece is not none { @position += 1 }
+  if @is_page_finished { return tick }
+  @page.logbook.record(tick)
+  if edit @page.replay is some(replay) {
+    replay.is_whole = replay.piece.roll.holes.all(hole => hole.end <= @position)
+  }
+
   tick
 }
