@@ -175,3 +175,17 @@ test "a replay that's stopped partway can still be played again in full" {
   wait(500ms)
   expect keys_down(tab) == ["Z", "C", "B"]
 }
+
+test "a replay that's stopped early or played along with isn't compared with last time" {
+  is_stopped = each(true, false)
+  tab = open_tab("/")
+  hold_for(tab, "p", 500ms)
+  for key in ["z", "c", "b"] { tab.press(key) }
+  wait(300ms)
+  tab.press("shift+l")
+  tab.click("Play these notes again")
+  wait(3300ms)
+  if is_stopped { tab.click("Stop the roll") } else { hold_for(tab, "]", 100ms) }
+  wait(2s)
+  expect tab.has_text(css(".tuning h3"), "in tune") and tab.texts(css(".tuning small")) == []
+}
