@@ -65,3 +65,30 @@ test "however its replays are broken off, every note of a performance can still 
 
   expect replay(edit recital, edit organ) == performed
 }
+
+test "a replay is compared with last time just when the very same notes were heard" (
+  beats: Beats,
+  ticks_early: i8,
+  along: Keys,
+  along_ticks_earlier: u8,
+) {
+  var recital = Recital(), organ = Organ()
+  performed = perform(edit recital, edit organ, beats)
+  score = recital.page.logbook.percent_judged(:in_tune)
+  expect recital.page.score_to_beat() is none
+
+  limit = performed.size - Int(ticks_early)
+  along_at = limit - Int(along_ticks_earlier)
+  heard = replay(edit recital, edit organ, limit: limit, along: along, along_at: along_at)
+  expect recital.page.score_to_beat() == if heard == performed { some(score) } else { none }
+}
+
+test "a replay that's stopped and then heard in full is compared with the first performance" {
+  var recital = Recital(), organ = Organ()
+  performed = perform(edit recital, edit organ, [Beat { keys: [28], ticks: 140 }])
+  _ = replay(edit recital, edit organ, limit: 303)
+
+  // G4 sags for its five ticks, and the other 25 of the 30 are in tune.
+  expect replay(edit recital, edit organ, along: [28], along_at: 310) == performed
+  expect recital.page.score_to_beat() == 83
+}
