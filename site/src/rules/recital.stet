@@ -11,8 +11,9 @@ const own_title = "Your own playing"
 // A tune from the shelf, or the replay of an earlier page.
 pub data Piece { title: Text, roll: Roll, is_replay: Bool = false, score_to_beat: Int? = none }
 
-// A replay is whole once its last note has been heard to the end.
-pub data Replay { piece: Piece, is_whole: Bool = false }
+// A replay is whole once its last note has been heard to the end. It's joined once the player has
+// opened a valve that the roll didn't.
+pub data Replay { piece: Piece, is_whole: Bool = false, is_joined: Bool = false }
 
 pub data LogPage { title: Text = own_title, logbook: Logbook = Logbook(), replay: Replay? = none }
 
@@ -28,7 +29,11 @@ fn LogPage.new(piece: Piece?) -> LogPage {
 // all.
 pub fn LogPage.is_cut_short(self) -> Bool { @replay is some(replay) and not replay.is_whole }
 
-pub fn LogPage.score_to_beat(self) -> Int? { @replay?.piece.score_to_beat }
+// Two scores can be compared only if they're for the same notes.
+pub fn LogPage.score_to_beat(self) -> Int? {
+  replay = try @replay
+  if replay.is_whole and not replay.is_joined { replay.piece.score_to_beat } else { none }
+}
 
 fn LogPage.to_piece(self) -> Piece {
   if @replay is some(replay) and not replay.is_whole { return replay.piece }
@@ -96,7 +101,8 @@ pub fn Recital.tick(edit self, edit organ: Organ, held: [Note]) -> Tick {
         + result.flow.shortfalls[Int(pipe)]
   }
 
-  open = held + (@piece?.roll.open_at(@position) else [])
+  punched = @piece?.roll.open_at(@position) else []
+  open = held + punched
   tick = organ.tick(open)
   if @is_page_finished and not open.is_empty() {
     @page = LogPage(@piece)
@@ -108,6 +114,7 @@ pub fn Recital.tick(edit self, edit organ: Organ, held: [Note]) -> Tick {
   @page.logbook.record(tick)
   if edit @page.replay is some(replay) {
     replay.is_whole = replay.piece.roll.holes.all(hole => hole.end <= @position)
+    if held.any(note => not punched.has(note)) { replay.is_joined = true }
   }
 
   tick
