@@ -29,6 +29,7 @@ AudioNode.prototype.connect = function (target, ...rest) {
   }
   return connect.call(this, target, ...rest);
 };
+window.isConnected = () => ear !== undefined;
 window.loudestPitch = () => {
   if (!ear || ear.context.state !== "running") return null;
   const bins = new Float32Array(ear.frequencyBinCount);
@@ -118,6 +119,9 @@ def expect_silence(tab):
 
 def play(tab):
     tab.expect("the keyboard", "document.querySelectorAll('.key').length", lambda keys: keys == 32)
+
+    # A tap is over in a tenth of a second, which is too soon to fetch and start a synthesizer.
+    tab.expect("a synthesizer before the first key", "isConnected()", bool)
     tab.send_key("keyDown", "y")
     expect_note(tab, "A5", 880.0)
     tab.send_key("keyUp", "y")
