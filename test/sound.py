@@ -42,6 +42,14 @@ window.loudestPitch = () => {
 
 
 class Site(http.server.SimpleHTTPRequestHandler):
+    is_reachable = True
+
+    def do_GET(self):
+        if self.is_reachable:
+            super().do_GET()
+        else:
+            self.send_error(503)
+
     def log_message(self, *_):
         pass
 
@@ -122,6 +130,9 @@ def play(tab):
 
     # A tap is over in a tenth of a second, which is too soon to fetch and start a synthesizer.
     tab.expect("a synthesizer before the first key", "isConnected()", bool)
+
+    # No sound from here on may have to wait for the network.
+    Site.is_reachable = False
     tab.send_key("keyDown", "y")
     expect_note(tab, "A5", 880.0)
     tab.send_key("keyUp", "y")
