@@ -5,6 +5,7 @@ import ./audio/web_audio { Speakers }
 pub data FakeSpeakers { is_working: Bool = true }
 
 pub FakeSpeakers is Speakers {
+  fn prepare(self) {}
   fn wake(self) {}
   fn play(self, _cue: Cue, _gain: F64) -> Bool { @is_working }
 }

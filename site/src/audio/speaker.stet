@@ -8,6 +8,7 @@ var has_failed = false
 var volume = 90
 
 task play {
+  Speakers.prepare()
   loop {
     _ = await Window.next_frame()
 

@@ -11,7 +11,7 @@ fn last_played() -> (Cue, F64) {
 test "sound starts at the first key, and follows the valves" {
   tab = open_tab("/")
   wait(100ms)
-  expect Speakers.wake.calls.size == 0
+  expect Speakers.prepare.calls.size == 1 and Speakers.wake.calls.size == 0
   tab.key_down("y")
   wait(200ms)
   expect Speakers.wake.calls.size == 1

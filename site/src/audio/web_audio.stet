@@ -4,6 +4,9 @@ import sound
 import ./synth { Cue, Synth }
 
 pub port Speakers {
+  // Loads the synthesizer, which takes longer than a short note lasts.
+  prepare()
+
   // A browser allows sound only after a key or a press, so each of those calls this.
   wake()
 
@@ -18,18 +21,17 @@ var has_failed = false
 pub data WebAudio {}
 
 pub WebAudio is Speakers {
-  fn wake(self) { start_or_resume() }
+  fn prepare(self) { start() }
+  fn wake(self) { resume_if_suspended() }
   fn play(self, cue: Cue, gain: F64) -> Bool { send(cue, gain) }
 }
 
-fn start_or_resume() {
-  if @context is some(started) {
-    if started.state != :running { resume(started) }
-  } else if window.supports("AudioContext") {
-    @context = AudioContext()
-  } else {
-    @has_failed = true
-  }
+fn start() {
+  if window.supports("AudioContext") { @context = AudioContext() } else { @has_failed = true }
+}
+
+fn resume_if_suspended() {
+  if @context is some(started) and started.state != :running { resume(started) }
 }
 
 // A finger that's still down doesn't count as permission, so that call may never finish.
