@@ -82,6 +82,7 @@ class Tab:
                 return reply["result"] if "result" in reply else sys.exit(f"{method}: {reply}")
 
     def visit(self, address):
+        self.session = {}
         target = self.call("Target.createTarget", url="about:blank")["targetId"]
         attached = self.call("Target.attachToTarget", targetId=target, flatten=True)
         self.session = {"sessionId": attached["sessionId"]}
@@ -125,7 +126,9 @@ def expect_silence(tab):
     tab.expect("silence", "loudestPitch()", lambda heard: heard and heard["decibels"] < -90)
 
 
-def play(tab):
+def load(tab, address):
+    Site.is_reachable = True
+    tab.visit(address)
     tab.expect("the keyboard", "document.querySelectorAll('.key').length", lambda keys: keys == 32)
 
     # A tap is over in a tenth of a second, which is too soon to fetch and start a synthesizer.
@@ -133,6 +136,9 @@ def play(tab):
 
     # No sound from here on may have to wait for the network.
     Site.is_reachable = False
+
+
+def play(tab):
     tab.send_key("keyDown", "y")
     expect_note(tab, "A5", 880.0)
     tab.send_key("keyUp", "y")
@@ -144,6 +150,16 @@ def play(tab):
     expect_silence(tab)
     tab.set_volume(90)
     expect_note(tab, "E6 again", 1318.5)
+
+
+def click_without_pointer(tab):
+    """This is how a screen reader or voice control may press a button."""
+    tab.call("Runtime.evaluate", userGesture=True,
+             expression="document.querySelector('[aria-label=A5]').click()")
+
+
+def expect_awake(tab, how):
+    tab.expect(f"sound after {how}", "loudestPitch()", bool)
 
 
 def main():
@@ -159,11 +175,15 @@ def main():
     site = functools.partial(Site, directory=os.environ["SITE"])
     server = http.server.ThreadingHTTPServer(("127.0.0.1", 0), site)
     threading.Thread(target=server.serve_forever, daemon=True).start()
+    address = f"http://127.0.0.1:{server.server_port}/"
     with tempfile.TemporaryDirectory(ignore_cleanup_errors=True) as profile:
         tab = Tab(chromium, profile)
         try:
-            tab.visit(f"http://127.0.0.1:{server.server_port}/")
+            load(tab, address)
             play(tab)
+            load(tab, address)
+            click_without_pointer(tab)
+            expect_awake(tab, "click_without_pointer")
         finally:
             tab.close()
 
