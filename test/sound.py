@@ -17,6 +17,7 @@ import threading
 import time
 
 PATIENCE_SECONDS = 30
+A5_KEY = "document.querySelector('[aria-label=A5]')"
 
 # Whatever the page connects to its speakers is also connected to an analyser.
 EAVESDROP = """
@@ -30,8 +31,9 @@ AudioNode.prototype.connect = function (target, ...rest) {
   return connect.call(this, target, ...rest);
 };
 window.isConnected = () => ear !== undefined;
+window.isAwake = () => ear?.context.state === "running";
 window.loudestPitch = () => {
-  if (!ear || ear.context.state !== "running") return null;
+  if (!isAwake()) return null;
   const bins = new Float32Array(ear.frequencyBinCount);
   ear.getFloatFrequencyData(bins);
   const loudest = Math.max(...bins);
@@ -66,6 +68,7 @@ class Tab:
             env={**os.environ, "TMPDIR": profile})
         self.unread = b""
         self.last_id = 0
+        self.target = None
         self.session = {}
 
     def call(self, method, **params):
@@ -82,9 +85,12 @@ class Tab:
                 return reply["result"] if "result" in reply else sys.exit(f"{method}: {reply}")
 
     def visit(self, address):
+        """A browser remembers that a tab has been touched, so each visit gets a new one."""
         self.session = {}
-        target = self.call("Target.createTarget", url="about:blank")["targetId"]
-        attached = self.call("Target.attachToTarget", targetId=target, flatten=True)
+        if self.target:
+            self.call("Target.closeTarget", targetId=self.target)
+        self.target = self.call("Target.createTarget", url="about:blank")["targetId"]
+        attached = self.call("Target.attachToTarget", targetId=self.target, flatten=True)
         self.session = {"sessionId": attached["sessionId"]}
         self.call("Page.enable")
         self.call("Page.addScriptToEvaluateOnNewDocument", source=EAVESDROP)
@@ -152,14 +158,42 @@ def play(tab):
     expect_note(tab, "E6 again", 1318.5)
 
 
+def place_of_a5(tab):
+    return tab.evaluate(f"""{{
+      {A5_KEY}.scrollIntoView();
+      const box = {A5_KEY}.getBoundingClientRect();
+      ({{ x: box.x + box.width / 2, y: box.bottom - 10 }})
+    }}""")
+
+
+def press_key(tab):
+    for event in ["keyDown", "keyUp"]:
+        tab.send_key(event, "y")
+
+
+def click_mouse(tab):
+    place = place_of_a5(tab)
+    for event in ["mousePressed", "mouseReleased"]:
+        tab.call("Input.dispatchMouseEvent", type=event, button="left", clickCount=1, **place)
+
+
+def tap_finger(tab):
+    tab.call("Input.dispatchTouchEvent", type="touchStart", touchPoints=[place_of_a5(tab)])
+    tab.call("Input.dispatchTouchEvent", type="touchEnd", touchPoints=[])
+
+
 def click_without_pointer(tab):
     """This is how a screen reader or voice control may press a button."""
-    tab.call("Runtime.evaluate", userGesture=True,
-             expression="document.querySelector('[aria-label=A5]').click()")
+    tab.call("Runtime.evaluate", expression=f"{A5_KEY}.click()", userGesture=True)
 
 
-def expect_awake(tab, how):
-    tab.expect(f"sound after {how}", "loudestPitch()", bool)
+def wake_in_every_way(tab, address):
+    """Each way of playing has to start the sound by itself, on a page that nothing has touched."""
+    for way in [press_key, click_mouse, tap_finger, click_without_pointer]:
+        load(tab, address)
+        tab.expect("sound that's held back", "isAwake()", lambda is_awake: is_awake is False)
+        way(tab)
+        tab.expect(f"sound after {way.__name__}", "isAwake()", bool)
 
 
 def main():
@@ -181,9 +215,7 @@ def main():
         try:
             load(tab, address)
             play(tab)
-            load(tab, address)
-            click_without_pointer(tab)
-            expect_awake(tab, "click_without_pointer")
+            wake_in_every_way(tab, address)
         finally:
             tab.close()
 
