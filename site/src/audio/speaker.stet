@@ -18,6 +18,14 @@ task play {
   }
 }
 
+// A screen reader or voice control may send a click with no key or pointer before it.
+task wake_on_click {
+  loop {
+    await Window.wait_for(["click"])
+    Speakers.wake()
+  }
+}
+
 pub view Volume() {
   if @has_failed {
     <span class="danger" role="alert">"No sound. It needs Web Audio, on an https address."</span>

@@ -35,13 +35,13 @@ test "each of the 32 keys sounds its own whistle, and no other" {
   }
 }
 
-test "the mouse or a finger starts the sound too, both going down and coming up" {
+test "the mouse or a finger starts the sound too, going down, coming up and as a click" {
   tab = open_tab("/")
   tab.point_at("C4", 20.0, 110.0)
   tab.pointer_down()
   expect Speakers.wake.calls.size == 1
   tab.pointer_up()
-  expect Speakers.wake.calls.size == 2
+  expect Speakers.wake.calls.size == 3
 }
 
 test "the slider sets the volume" {
