@@ -93,3 +93,17 @@ test "a key that's pressed without a pointer, as by a screen reader, plays one s
   wait(100ms)
   expect keys_down(tab) == []
 }
+
+test "on a phone, a finger that slips off the end of a row doesn't play a key in the other" {
+  set_time_limit(120s)
+  tab = open_tab("/")
+  tab.set_frame_rate(10)
+  tab.resize(390, 800)
+  width = tab.bounding_box("E5").width
+  tab.finger_down("E5", width / 2.0, 100.0)
+  wait(300ms)
+  expect keys_down(tab) == ["E"]
+  tab.finger_move("E5", width + 5.0, 100.0)
+  wait(300ms)
+  expect keys_down(tab) == []
+}
