@@ -107,3 +107,24 @@ test "on a phone, a finger that slips off the end of a row doesn't play a key in
   wait(300ms)
   expect keys_down(tab) == []
 }
+
+test "a sliding finger plays just the key that's drawn under it, however the keys are laid out" {
+  set_time_limit(180s)
+  (width, height) = each((390, 800), (1280, 800))
+  tab = open_tab("/")
+  tab.set_frame_rate(10)
+  tab.resize(width, height)
+  start = each("C4", "G6")
+  tab.finger_down(start, 10.0, 100.0)
+
+  // These are each half's end keys and a sharp, and then the margins beside those ends.
+  for (key, across, down, caps) in [
+    ("C4", 0.5, 0.9, "Z"), ("E5", 0.5, 0.9, "E"), ("F5", 0.5, 0.9, "R"), ("G6", 0.5, 0.9, "]"),
+    ("D♯4", 0.1, 0.5, "D"), ("A♯5", 0.9, 0.5, "7"), ("C4", -0.1, 0.9, ""), ("G6", 1.1, 0.9, ""),
+  ] {
+    box = tab.bounding_box(key)
+    tab.finger_move(key, box.width * across, box.height * down)
+    wait(300ms)
+    expect keys_down(tab).join("") == caps
+  }
+}
