@@ -46,10 +46,10 @@ pub fn Half.span(self, note: Note) -> (F64, F64) {
   (left / @white_keys(), width / @white_keys())
 }
 
-// Takes a point as shares of this half's size. It may be off to one side, on the other half.
+// Takes a point as shares of this half's size.
 pub fn Half.note_at(self, x: F64, y: F64) -> Note? {
   if not (0.0 <= y <= 1.0) { return none }
-  under = all_notes().filter(note => {
+  under = @notes().filter(note => {
     (left, width) = @span(note)
     left <= x < left + width and (y < sharp_length or not is_sharp(note))
   })
@@ -60,4 +60,4 @@ pub fn Half.note_at(self, x: F64, y: F64) -> Note? {
 expect note_for_code("KeyZ") == 0 and note_for_code("Digit2") == 13
 expect note_for_code("BracketRight") == 31 and note_for_code("KeyA") is none
 expect Half.lower.note_at(0.11, 0.3) == 1 and Half.lower.note_at(0.11, 0.8) == 2
-expect Half.lower.note_at(1.01, 0.8) == 17 and Half.upper.note_at(1.01, 0.8) is none
+expect Half.lower.note_at(1.01, 0.8) is none and Half.upper.note_at(0.01, 0.8) == 17

@@ -1,4 +1,5 @@
 // The brass keyboard, which a mouse, several fingers or a computer's keys can play.
+import page
 import ./key_layout { Half }
 import ./rules/notes { Note }
 import ./rules/verdict { judge }
@@ -21,11 +22,19 @@ pub view Keyboard() {
   </div>
 }
 
-view Keys(half: Half) {
-  fn note_under(event: PointerEvent) -> Note? {
-    half.note_at(event.x / event.width, event.y / event.height)
+// A pointer stays with the half where it went down, but can slide to the other, which may be beside
+// that one or above it.
+fn note_under(event: PointerEvent) -> Note? {
+  for half in Half.all {
+    box = page.rect(".half.{half.name}") else panic("both halves are always drawn")
+    (x, y) = ((event.client_x - box.x) / box.width, (event.client_y - box.y) / box.height)
+    if half.note_at(x, y) is some(note) { return note }
   }
 
+  none
+}
+
+view Keys(half: Half) {
   <div
     class="half {half.name}"
     style.flex-grow={half.white_keys()}
