@@ -1,6 +1,6 @@
 import test_tabs { css, open_tab, role, wait }
 import ../audio/web_audio { Speakers }
-import ../helpers { FakeSpeakers, hold_for, keys_down, numbers }
+import ../helpers { FakeSpeakers, gauge, hold_for, keys_down, numbers }
 
 with test_tabs, Speakers = FakeSpeakers {}
 
@@ -188,4 +188,12 @@ test "a replay that's stopped early or played along with isn't compared with las
   if is_stopped { tab.click("Stop the roll") } else { hold_for(tab, "]", 100ms) }
   wait(2s)
   expect tab.has_text(css(".tuning h3"), "in tune") and tab.texts(css(".tuning small")) == []
+}
+
+test "whistles that the pipes choke aren't put down to the boiler alone" {
+  tab = open_tab("/")
+  hold_for(tab, "e r 5 t 6 y 7 u i 9", 500ms)
+  tab.press("shift+l")
+  expect gauge(tab) >= 80 and tab.has_text(css(".tuning"), "Choked whistles were the main fault.")
+  expect tab.has_text(css(".tuning"), "thin the chords")
 }
