@@ -1,6 +1,8 @@
 import test_tabs { css, open_tab, role, wait }
 import ../audio/web_audio { Speakers }
 import ../helpers { FakeSpeakers, gauge, hold_for, keys_down, numbers }
+import ../rules/notes { Note }
+import ../rules/organ { Organ }
 
 with test_tabs, Speakers = FakeSpeakers {}
 
@@ -196,4 +198,12 @@ test "whistles that the pipes choke aren't put down to the boiler alone" {
   tab.press("shift+l")
   expect gauge(tab) >= 80 and tab.has_text(css(".tuning"), "Choked whistles were the main fault.")
   expect tab.has_text(css(".tuning"), "thin the chords")
+}
+
+test "when only the pipes can be at fault, the remedy is one that eases them" (open: List<Note>) {
+  // A new organ is warm and dry, and its gauge stays in the green for this long.
+  var organ = Organ(), log = Logbook()
+  for _ in 0..10 { log.record(organ.tick(open)) }
+  expect organ.boiler.pressure() >= 750
+  expect log.worst_fault() is none or remedy(log.worst_fault()).contains("thin the chords")
 }
