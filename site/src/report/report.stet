@@ -12,7 +12,7 @@ table remedy(fault: Verdict?) -> Str {
   some(:cold)       => "Cold brass was the main fault. Draining warms it before a phrase."
   some(:sagging)    => "Low pressure was the main fault. Stoke in the rests, or thin the chords."
   some(:sputtering) => "Water was the main fault. Drain the whistles before you begin."
-  some(:choked)     => "Choked whistles were the main fault. Keep the gauge in the green."
+  some(:choked)     => "Choked whistles were the main fault. Keep steam up, or thin the chords."
   _                 => "Not a sour note. They'll have heard that in the next county."
 }
 
