@@ -37,7 +37,11 @@ pub fn Organ.new() -> Organ {
 
 pub fn Organ.stoke(edit self) { @fire.stoke() }
 
-pub fn Organ.toggle_width(edit self, pipe: Pipe) { @refit.toggle(pipe) }
+pub fn Organ.toggle_width(edit self, pipe: Pipe) {
+  claim @refit.wide.has(pipe) == (not old @refit.wide.has(pipe) and old @refit.wide.size < 2)
+
+  @refit.toggle(pipe)
+}
 
 pub fn Organ.is_draining(self) -> Bool { @drain_ticks > 0 }
 
@@ -67,6 +71,12 @@ pub fn Organ.tick(edit self, open: [Note]) -> Tick {
   // cool.
   claim every note in 0..note_count {
     old @is_draining() or has_aged(old @whistles[note], @whistles[note], open.has(note))
+  }
+
+  // A cold whistle that speaks gets warmer, and one that's idle collects water until it's full.
+  claim every note in 0..note_count {
+    old @is_draining()
+      or feels_cold(old @whistles[note], @whistles[note], result.voices[note], result.supply)
   }
 
   // The fire's steam comes in first, and the safety valve lets go of all that's over 100 psi. Open
@@ -103,6 +113,10 @@ pub fn Organ.tick(edit self, open: [Note]) -> Tick {
     }
 
     invariant every done in 0..note { has_aged(untouched[done], @whistles[done], open.has(done)) }
+    invariant every done in 0..note {
+      feels_cold(untouched[done], @whistles[done], voices[done], supply)
+    }
+
     invariant every later in note..note_count { @whistles[later] == untouched[later] }
     invariant every done in 0..note {
       (voices[done] is :speaking(_))
@@ -128,6 +142,14 @@ pub fn Organ.tick(edit self, open: [Note]) -> Tick {
 spec fn has_aged(before: Whistle, after: Whistle, is_open: Bool) -> Bool {
   if is_open { return after.warmth >= before.warmth }
   (after.warmth < before.warmth or after.warmth == 0) and after.water >= before.water
+}
+
+spec fn feels_cold(before: Whistle, after: Whistle, voice: Voice, supply: Pressure) -> Bool {
+  match voice {
+    :speaking(_) => before.warmth >= 8000 or after.warmth > before.warmth
+    :shut => before.warmth > 5000 or supply == 0 or after.water == min(2000, before.water + 1)
+    :choked(_) => true
+  }
 }
 
 // Blows steam through the cocks for a tick, and returns the pressure that they leave for the pipes.

@@ -48,6 +48,11 @@ pub fn Whistle.voice(self, note: Note, pressure: Pressure) -> Voice {
     (pressure < 750 or tone.sag_cents == 0) and (@warmth < 8000 or tone.chill_cents == 0)
   }
 
+  // It's over 20 cents flat at 68 psi or less, and so it is when it's no more than half warm.
+  claim if result is :speaking(tone) {
+    (pressure > 680 or tone.sag_cents > 20) and (@warmth > 5000 or tone.chill_cents > 20)
+  }
+
   if pressure <= minimum_pressure(note) { return :choked(pressure) }
   :speaking(Tone {
     pressure,
@@ -77,12 +82,20 @@ pub fn Whistle.chill_cents(self) -> Size {
   max(0, voiced_warmth - @warmth) * cents_flat_when_cold / voiced_warmth
 }
 
-pub fn Whistle.is_wet(self) -> Bool { @water > harmless_water }
+pub fn Whistle.is_wet(self) -> Bool {
+  // Its cup holds 2,000 units, and up to a quarter of that does no harm.
+  claim result == (4 * @water > 2000)
+
+  @water > harmless_water
+}
 
 // Passes a tick's steam through the whistle, and returns the part that condenses on cold brass.
 pub fn Whistle.blow(edit self, steam: Units, pressure: Pressure) -> Units {
   claim result <= steam and @water == old @water + result
   claim @warmth >= old @warmth
+
+  // Any pressure that it could speak at warms it, for as long as the cold makes it flat.
+  claim if pressure > 300 and old @warmth < 8000 { @warmth > old @warmth }
 
   chill = full_warmth - @warmth
   condensed = min(steam * chill / full_warmth / 5, full_cup - @water)
