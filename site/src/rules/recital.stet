@@ -89,6 +89,13 @@ pub fn Recital.has_roll_run_out(self) -> Bool {
 
 // Plays the organ for a tick, with the valves that the player holds and those that the roll opens.
 pub fn Recital.tick(edit self, edit organ: Organ, held: [Note]) -> Tick {
+  // Just those valves open.
+  claim every note: Note {
+    (result.voices[note] != :shut)
+      == (held.has(note)
+        or (old @piece is some(piece) and piece.roll.is_punched(note, old @position)))
+  }
+
   // A finished page is kept as it is until a valve opens, and only then gives way to a new one.
   spec is_silent = every voice in result.voices { voice == :shut }
   claim @is_page_finished == (old @is_page_finished and is_silent)
