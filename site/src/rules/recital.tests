@@ -1,3 +1,7 @@
+import ./bottleneck { Shortfalls }
+import ./log { Chord, Stroke }
+import ./verdict { Verdict }
+
 // Each of these is played for up to a quarter of a second. With no notes it's a rest.
 type Keys = List<Note> where it.size <= 4
 data Beat { keys: Keys, ticks: u8 }
@@ -91,4 +95,55 @@ test "a replay that's stopped and then heard in full is compared with the first 
   // G4 sags for its five ticks, and the other 25 of the 30 are in tune.
   expect replay(edit recital, edit organ, along: [28], along_at: 310) == performed
   expect recital.page.score_to_beat() == 83
+}
+
+// Whatever can happen to the organ while no key is down. A pause lasts for up to 25 seconds.
+type Lull = stoke | drain | pause(u8)
+type Lulls = List<Lull> where it.size <= 4
+
+fn pass(edit recital: Recital, edit organ: Organ, lulls: [Lull]) {
+  for lull in lulls {
+    match lull {
+      :stoke => organ.stoke()
+      :drain => organ.drain()
+      :pause(tenths) => for _ in 0..=10 * Int(tenths) { _ = recital.tick(edit organ, []) }
+    }
+  }
+}
+
+data Findings {
+  tuning: List<Int>,
+  shortfalls: Shortfalls,
+  chords: List<Chord>,
+  notes: List<Stroke>,
+}
+
+fn findings(recital: Recital) -> Findings {
+  log = recital.page.logbook
+  Findings {
+    tuning: Verdict.all.map(verdict => log.ticks_judged(verdict)),
+    shortfalls: log.shortfalls,
+    chords: log.biggest_chords(),
+    notes: log.strokes,
+  }
+}
+
+test "with the same pipes, a replay that's left alone finds just what was found last time" (
+  wide: Pipe?,
+  before: Lulls,
+  beats: Beats,
+  while_reading: Lulls,
+) {
+  var recital = Recital(), organ = Organ()
+  if wide is some(pipe) { organ.toggle_width(pipe) }
+  pass(edit recital, edit organ, before)
+  _ = perform(edit recital, edit organ, beats)
+  last_time = findings(recital)
+
+  // The second time around it's a replay of a replay.
+  for _ in 0..2 {
+    pass(edit recital, edit organ, while_reading)
+    _ = replay(edit recital, edit organ)
+    expect findings(recital) == last_time
+  }
 }
