@@ -4,6 +4,8 @@ import ./units { Pressure, Units, top_pressure }
 const units_per_pressure = 500
 const capacity = top_pressure * units_per_pressure
 
+pub type Charge = Int where 0 <= it <= capacity
+
 pub type Boiler {
   pub readonly made: Units,
   pub readonly stored: Units,
@@ -13,6 +15,14 @@ pub type Boiler {
   // All the steam that's made is stored, vented or condensed.
   claim @made == @stored + @vented + @condensed
   claim @stored <= capacity
+  // The books are never rewound.
+  claim every method { keeps_books(old self, self) }
+
+pub spec fn keeps_books(before: Boiler, after: Boiler) -> Bool {
+  after.made >= before.made
+    and after.vented >= before.vented
+    and after.condensed >= before.condensed
+}
 
 // The steam that it starts with counts as made.
 pub fn Boiler.new(pressure: Pressure) -> Boiler {
@@ -59,4 +69,24 @@ pub fn Boiler.condense(edit self, steam: Units) {
 
   @stored -= steam
   @condensed += steam
+}
+
+// Steam that's put back counts as made, and steam that's taken out as vented.
+pub fn Boiler.put_back(edit self, charge: Charge) {
+  claim @stored == charge and @condensed == old @condensed
+  claim @made == old @made + max(0, charge - old @stored)
+
+  if charge > @stored { _ = @raise(charge - @stored) } else { @vent(@stored - charge) }
+}
+
+// Water that's put back into a whistle counts as made and condensed.
+pub fn Boiler.supply_water(edit self, water: Units) {
+  claim identical(self, Boiler {
+    ..old self,
+    made: old @made + water,
+    condensed: old @condensed + water,
+  })
+
+  @made += water
+  @condensed += water
 }

@@ -1,5 +1,5 @@
 // The whole instrument, which moves a tick at a time.
-import ./boiler { Boiler, pressure_of }
+import ./boiler { Boiler, Charge, keeps_books, pressure_of }
 import ./fire { Fire }
 import ./flow { Flow, share }
 import ./notes { Note, appetite, minimum_pressure, note_count }
@@ -23,6 +23,15 @@ pub type Organ {
   claim @whistles.size == note_count
   // All that has condensed is lying in a whistle, or has been spat or drained out of one.
   claim @boiler.condensed == @whistles.sum(whistle => whistle.water) + @water_shed
+  // The books are never rewound, and nothing but the player's own refit changes the pipes.
+  claim every method {
+    keeps_books(old @boiler, @boiler) and @water_shed >= old @water_shed
+  }
+  claim every method except [toggle_width] { @refit == old @refit }
+
+// How the organ stood at one moment. It leaves out the books and the pipes, which never go back.
+pub data Condition { charge: Charge, fire: Fire, whistles: List<Whistle>, drain_ticks: Size }
+  where whistles.size == note_count
 
 // What happened in one tick. `supply` is the pressure that was offered to the pipes, and
 // `blown_off` is the steam that the safety valve let go.
@@ -33,6 +42,39 @@ pub fn Organ.new() -> Organ {
     boiler: Boiler(starting_pressure),
     whistles: List.filled(note_count, Whistle { warmth: starting_warmth, water: 0 }),
   }
+}
+
+pub fn Organ.condition(self) -> Condition {
+  Condition { charge: @boiler.stored, fire: @fire, whistles: @whistles, drain_ticks: @drain_ticks }
+}
+
+pub fn Organ.put_back(edit self, condition: Condition) {
+  // All that the organ has is as it was, apart from its books and its pipes.
+  claim @boiler.stored == condition.charge and @fire == condition.fire
+  claim @whistles == condition.whistles and @drain_ticks == condition.drain_ticks
+
+  // Steam that's put back counts as made, and steam that's taken out as vented. Each whistle's
+  // water counts as made and condensed if it's put back, and as drained if it's taken out.
+  spec water = water_wanted(old @whistles, condition.whistles, note_count)
+  claim @boiler.made == old @boiler.made + max(0, condition.charge - old @boiler.stored) + water
+  claim @boiler.vented == old @boiler.vented + max(0, old @boiler.stored - condition.charge)
+  claim @boiler.condensed == old @boiler.condensed + water
+
+  @boiler.put_back(condition.charge)
+  @fire = condition.fire
+  @drain_ticks = condition.drain_ticks
+  for note in 0..note_count {
+    gained = condition.whistles[note].water - @whistles[note].water
+    if gained > 0 { @boiler.supply_water(gained) } else { @water_shed -= gained }
+    @whistles[note] = condition.whistles[note]
+  }
+}
+
+spec fn water_wanted(from: [Whistle], to: [Whistle], count: Int) -> Int {
+  require 0 <= count <= min(from.size, to.size)
+
+  if count == 0 { return 0 }
+  water_wanted(from, to, count - 1) + max(0, to[count - 1].water - from[count - 1].water)
 }
 
 pub fn Organ.stoke(edit self) { @fire.stoke() }

@@ -89,6 +89,24 @@ test "the open cocks take a third of the pressure, and about ten psi from the bo
   expect not organ.is_draining() and organ.tick([]).supply == 760
 }
 
+test "an organ that's put back keeps its pipes, and books each whistle's water by itself" {
+  var organ = Organ(), condition = Organ().condition()
+  condition.whistles[0].water = 700
+  organ.put_back(condition)
+  expect (organ.boiler.made, organ.boiler.condensed, organ.water_shed) == (425_700, 700, 0)
+
+  // One whistle loses 600 and another gains 250, and the two aren't set against each other.
+  organ.toggle_width(:aft)
+  organ.stoke()
+  organ.drain()
+  condition.whistles[0].water = 100
+  condition.whistles[9].water = 250
+  organ.put_back(condition)
+  expect (organ.boiler.made, organ.boiler.condensed, organ.water_shed) == (425_950, 950, 600)
+  expect organ.condition() == condition and organ.refit.wide == [:aft]
+  expect not organ.is_draining() and not organ.fire.is_door_open() and organ.fire.coal == 0
+}
+
 type Step = hold(List<Note>, u8) | stoke | drain | refit(Pipe) | neglect
 
 test "the boiler gives up just the steam that the main carries, the cocks vent and the valves leak" (
