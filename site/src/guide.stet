@@ -36,7 +36,8 @@ pub view Guide() {
     <p>
       "Do your chores between phrases. The fire makes no steam while its door is open, and the"
       " drain cocks take a third of the pressure. Afterward, read the log to find the pipe that"
-      " starved your chords, widen it, and hear them again."
+      " starved your chords, widen it, and hear them again. A replay puts the organ back as it was"
+      " at your first note, but keeps the pipes as you've set them."
     </p>
     <shortcuts.Sheet commands={orders.commands}/>
     <footer>

@@ -1,17 +1,17 @@
-import test_tabs { BrowserTab, becomes_true, css, open_tab, wait }
+import test_tabs { BrowserTab, becomes_true, css, open_blank_tab, wait }
 import ./audio/web_audio { Speakers }
-import ./helpers { FakeSpeakers, hold_for }
+import ./helpers { FakeSpeakers, gauge, hold_for, numbers }
 
 with test_tabs, Speakers = FakeSpeakers {}
 
 const triad = "z c b"
 const c5 = "q"
 
-// Frames are slow to simulate, and at ten a second each is just ten ticks.
+// Frames are slow to simulate, and at five a second each is just twenty ticks.
 fn fresh_page() -> BrowserTab {
-  tab = open_tab("/")
-  tab.set_frame_rate(10)
-  wait(200ms)
+  tab = open_blank_tab()
+  tab.set_frame_rate(5)
+  tab.visit("/")
   tab
 }
 
@@ -60,4 +60,30 @@ test "a replay isn't flattered by the warmth that the performance left in the br
 
   replay(tab)
   expect tuning(tab) == "27% in tune (27% last time)"
+
+  // Her own chores are hers to try, so they're still compared.
+  tab.click("Play these notes again")
+  wait(600ms)
+  tab.click("Drain")
+  hear_out(tab)
+  expect tuning(tab) == "100% in tune (27% last time)"
+}
+
+test "a replay puts the steam back at once, and the books say that it was made" {
+  set_time_limit(180s)
+  tab = fresh_page()
+  tab.click("At the River")
+  hear_out(tab)
+  expect (tuning(tab), blame(tab)) == ("8% in tune", "Main: 9,280 of 19,593")
+
+  tab.click("Widen the Main")
+  expect gauge(tab) < 60
+  before = numbers(tab, ".ledger b")
+  tab.click("Play these notes again")
+  [made, stored, vented, condensed] = numbers(tab, ".ledger b") else panic("no ledger")
+  expect gauge(tab) == 85 and made >= before[0] + stored - before[1]
+  expect made == stored + vented + condensed and vented == before[2] and condensed >= before[3]
+
+  hear_out(tab)
+  expect (tuning(tab), blame(tab)) == ("9% in tune (8% last time)", "Midship run: 4,041 of 12,358")
 }

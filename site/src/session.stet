@@ -31,8 +31,8 @@ pub fn tap(note: Note) { @hands.tap(note) }
 pub fn lift(finger: Finger) { @hands.lift(finger) }
 pub fn lift_all() { @hands = Hands() }
 
-pub fn stoke() { @organ.stoke() }
-pub fn drain() { @organ.drain() }
+pub fn stoke() { @recital.attend(edit @organ, :stoke) }
+pub fn drain() { @recital.attend(edit @organ, :drain) }
 
 pub fn toggle_width(pipe: Pipe) { @organ.toggle_width(pipe) }
 
@@ -40,7 +40,7 @@ pub fn play_tune(tune: Tune) { @recital.play_tune(tune) }
 
 pub fn play_again() {
   close_overlay()
-  @recital.play_again()
+  @recital.play_again(edit @organ)
 }
 
 // A roll that's stopped before its first note leaves nothing new to read.

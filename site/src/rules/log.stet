@@ -28,6 +28,9 @@ pub data Stroke { note: Note, start: Int, end: Int, verdict: Verdict }
 
 pub data Reading { at: Int, pressure: Pressure }
 
+// Why a performance can't be gone through again just as it was.
+pub type Overrun = too_long
+
 pub type Logbook {
   pub readonly ticks: Int = 0,
   pub readonly shortfalls: Shortfalls = Shortfalls(),
@@ -207,12 +210,10 @@ pub fn Logbook.to_roll(self) -> Roll {
   }))
 }
 
-// The score that a replay is compared with. A long performance has none, since its score covers
-// notes that are no longer kept.
-pub fn Logbook.score_to_beat(self) -> Int? {
-  claim result == if @ticks <= 9000 { some(@percent_judged(:in_tune)) } else { none }
+pub fn Logbook.overrun(self) -> Overrun? {
+  claim (result == :too_long) == (@ticks > 9000)
 
-  if @oldest_kept() == 0 { @percent_judged(:in_tune) } else { none }
+  if @oldest_kept() > 0 { :too_long } else { none }
 }
 
 // The chords with the most notes, and among equals those that went shortest of steam.

@@ -123,11 +123,11 @@ test "a note that has only just been forgotten leaves no hole in the replay" {
   expect log.to_roll().holes == [Hole { note: 5, start: 300, end: 9300 }]
 }
 
-test "a performance has a score to beat only while all of its notes are kept" {
+test "a performance is too long once any of its notes isn't kept" {
   var log = Logbook()
   hold(edit log, [5], 1, supply: 500)
   hold(edit log, [5], 8999)
-  expect log.score_to_beat() == 99
+  expect log.overrun() is none and log.percent_judged(:in_tune) == 99
   hold(edit log, [5], 1)
-  expect log.score_to_beat() is none
+  expect log.overrun() == :too_long
 }

@@ -37,6 +37,8 @@ pub data Condition { charge: Charge, fire: Fire, whistles: List<Whistle>, drain_
 // `blown_off` is the steam that the safety valve let go.
 pub data Tick { supply: Pressure, flow: Flow, voices: List<Voice>, blown_off: Units }
 
+pub type Chore = stoke | drain
+
 pub fn Organ.new() -> Organ {
   Organ {
     boiler: Boiler(starting_pressure),
@@ -90,6 +92,31 @@ pub fn Organ.is_draining(self) -> Bool { @drain_ticks > 0 }
 // Opens the drain cocks, which shut again by themselves.
 pub fn Organ.drain(edit self) {
   if not @is_draining() { @drain_ticks = ticks_to_drain }
+}
+
+// Returns false if the chore can't be done just now.
+pub fn Organ.attend(edit self, chore: Chore) -> Bool {
+  claim result == if chore == :stoke { old @fire.can_stoke() } else { not old @is_draining() }
+  claim result or identical(self, old self)
+
+  match chore {
+    :stoke if @fire.can_stoke() => @stoke()
+    :drain if not @is_draining() => @drain()
+    else => return false
+  }
+
+  true
+}
+
+// A tick in which time stands still for the organ, so no steam moves.
+pub fn Organ.still_tick(self) -> Tick {
+  supply = if @is_draining() { @boiler.pressure() * 2 / 3 } else { @boiler.pressure() }
+  Tick {
+    supply,
+    flow: share(supply, [], @refit),
+    voices: List.filled(note_count, Voice.shut),
+    blown_off: 0,
+  }
 }
 
 pub fn Organ.tick(edit self, open: [Note]) -> Tick {

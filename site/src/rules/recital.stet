@@ -1,27 +1,40 @@
 // The roll that's playing, and the page of the log that the organ's notes are written on.
-import ./log { Logbook }
+import ./log { Logbook, Overrun }
 import ./notes { Note }
-import ./organ { Organ, Tick }
+import ./organ { Chore, Condition, Organ, Tick }
 import ./pipes { Pipe }
 import ./roll { Roll }
 import ./tunes { Tune }
 
 const own_title = "Your own playing"
 
-// A tune from the shelf, or the replay of an earlier page.
-pub data Piece { title: Text, roll: Roll, is_replay: Bool = false, score_to_beat: Int? = none }
+// A replay can be compared with last time only if it starts from the organ as it was then.
+pub data LastTime { start: Condition, score: Int }
+
+// A tune from the shelf, or the replay of an earlier page. If that page overran what's kept, its
+// replay has only the notes.
+pub type Origin = shelf | last_time(LastTime) | overrun(Overrun)
+pub data Piece { title: Text, roll: Roll, origin: Origin }
 
 // A replay is whole once its last note has been heard to the end. It's joined once the player has
 // opened a valve that the roll didn't.
 pub data Replay { piece: Piece, is_whole: Bool = false, is_joined: Bool = false }
 
-pub data LogPage { title: Text = own_title, logbook: Logbook = Logbook(), replay: Replay? = none }
+// `start` is how the organ stood as the page's first note began.
+pub data LogPage {
+  title: Text = own_title,
+  logbook: Logbook = Logbook(),
+  start: Condition,
+  replay: Replay? = none,
+}
 
-fn LogPage.new(piece: Piece?) -> LogPage {
-  playing = piece else return LogPage {}
+fn LogPage.new(piece: Piece?, organ: Organ) -> LogPage {
+  start = organ.condition()
+  playing = piece else return LogPage { start }
   LogPage {
     title: playing.title,
-    replay: if playing.is_replay { Replay { piece: playing } } else { none },
+    start,
+    replay: if playing.origin is not :shelf { Replay { piece: playing } } else { none },
   }
 }
 
@@ -32,26 +45,29 @@ pub fn LogPage.is_cut_short(self) -> Bool { @replay is some(replay) and not repl
 // Two scores can be compared only if they're for the same notes.
 pub fn LogPage.score_to_beat(self) -> Int? {
   replay = try @replay
-  if replay.is_whole and not replay.is_joined { replay.piece.score_to_beat } else { none }
+  :last_time(last_time) = replay.piece.origin else return none
+  if replay.is_whole and not replay.is_joined { last_time.score } else { none }
 }
 
 fn LogPage.to_piece(self) -> Piece {
   if @replay is some(replay) and not replay.is_whole { return replay.piece }
-  Piece {
-    title: @title,
-    roll: @logbook.to_roll(),
-    is_replay: true,
-    score_to_beat: @logbook.score_to_beat(),
+  origin: Origin = match @logbook.overrun() {
+    some(overrun) => :overrun(overrun)
+    none => :last_time(LastTime { start: @start, score: @logbook.percent_judged(:in_tune) })
   }
+
+  Piece { title: @title, roll: @logbook.to_roll(), origin }
 }
 
 // A page is finished when it's read or a roll starts, and only the next note replaces it.
-// `position` is how many ticks of the piece have gone by.
+// `position` is how many ticks of the piece have gone by. An organ that has been put back waits for
+// the first note, unless the player does something to it.
 pub type Recital {
-  pub readonly page: LogPage = LogPage {},
+  pub readonly page: LogPage = LogPage(none, Organ()),
   pub readonly is_page_finished: Bool = true,
   pub readonly piece: Piece? = none,
   pub readonly position: Int = 0,
+  is_organ_waiting: Bool = false,
 }
 
 pub fn Recital.new() -> Recital { Recital {} }
@@ -59,18 +75,21 @@ pub fn Recital.new() -> Recital { Recital {} }
 pub fn Recital.play_tune(edit self, tune: Tune) {
   claim identical(@page, old @page)
 
-  @play(Piece { title: tune.title, roll: tune.roll() })
+  @play(Piece { title: tune.title, roll: tune.roll(), origin: :shelf })
 }
 
-// Plays the page's notes over, so that a change to the pipes can be heard.
-pub fn Recital.play_again(edit self) {
+// Plays the page's notes over on the organ as it was, so that a change to the pipes can be heard.
+pub fn Recital.play_again(edit self, edit organ: Organ) {
   claim identical(@page, old @page)
 
-  @play(@page.to_piece())
+  piece = @page.to_piece()
+  if piece.origin is :last_time(last_time) { organ.put_back(last_time.start) }
+  @play(piece)
 }
 
 fn Recital.play(edit self, take piece: Piece) {
   @is_page_finished = true
+  @is_organ_waiting = piece.origin is :last_time(_)
   @piece = piece
   @position = 0
 }
@@ -81,6 +100,11 @@ pub fn Recital.finish(edit self) {
 
   @piece = none
   @is_page_finished = true
+  @is_organ_waiting = false
+}
+
+pub fn Recital.attend(edit self, edit organ: Organ, chore: Chore) {
+  if organ.attend(chore) { @is_organ_waiting = false }
 }
 
 pub fn Recital.has_roll_run_out(self) -> Bool {
@@ -110,12 +134,13 @@ pub fn Recital.tick(edit self, edit organ: Organ, held: [Note]) -> Tick {
 
   punched = @piece?.roll.open_at(@position) else []
   open = held + punched
-  tick = organ.tick(open)
   if @is_page_finished and not open.is_empty() {
-    @page = LogPage(@piece)
+    @page = LogPage(@piece, organ)
     @is_page_finished = false
+    @is_organ_waiting = false
   }
 
+  tick = if @is_organ_waiting { organ.still_tick() } else { organ.tick(open) }
   if @piece is not none { @position += 1 }
   if @is_page_finished { return tick }
   @page.logbook.record(tick)

@@ -42,7 +42,7 @@ fn replay(
   along_at: Int = 0,
 ) -> Heard {
   var heard: Heard = []
-  recital.play_again()
+  recital.play_again(edit organ)
   while heard.size < limit and not recital.has_roll_run_out() {
     listen(edit recital, edit organ, edit heard, if heard.size == along_at { along } else { [] })
   }
@@ -104,8 +104,8 @@ type Lulls = List<Lull> where it.size <= 4
 fn pass(edit recital: Recital, edit organ: Organ, lulls: [Lull]) {
   for lull in lulls {
     match lull {
-      :stoke => organ.stoke()
-      :drain => organ.drain()
+      :stoke => recital.attend(edit organ, :stoke)
+      :drain => recital.attend(edit organ, :drain)
       :pause(tenths) => for _ in 0..=10 * Int(tenths) { _ = recital.tick(edit organ, []) }
     }
   }
@@ -146,4 +146,54 @@ test "with the same pipes, a replay that's left alone finds just what was found 
     _ = replay(edit recital, edit organ)
     expect findings(recital) == last_time
   }
+}
+
+type Touch = stoke | drain | key | stop
+
+test "the organ waits through the leader, until the player does something to it" {
+  touch = each(Touch.stoke, Touch.drain, Touch.key, Touch.stop)
+  var recital = Recital(), organ = Organ()
+  pass(edit recital, edit organ, [:stoke, :pause(9)])
+  start = organ.condition()
+  _ = perform(edit recital, edit organ, [])
+  pass(edit recital, edit organ, [:drain, :pause(200)])
+
+  recital.play_again(edit organ)
+  put_back = copy organ
+  pass(edit recital, edit organ, [:pause(20)])
+  expect organ == put_back and organ.condition() == start
+
+  match touch {
+    :stoke => recital.attend(edit organ, :stoke)
+    :drain => recital.attend(edit organ, :drain)
+    :key => _ = recital.tick(edit organ, [9])
+    :stop => recital.finish()
+  }
+
+  var running = copy organ
+  for _ in 0..50 { expect recital.tick(edit organ, []) == running.tick([]) }
+  expect organ == running
+}
+
+test "a chore that can't be done doesn't end the organ's wait" {
+  chore = each(Chore.stoke, Chore.drain)
+  var recital = Recital(), organ = Organ()
+  recital.attend(edit organ, chore)
+  start = organ.condition()
+  _ = perform(edit recital, edit organ, [])
+
+  recital.play_again(edit organ)
+  recital.attend(edit organ, chore)
+  for _ in 0..300 { _ = recital.tick(edit organ, []) }
+  expect organ.condition() == start
+}
+
+test "a tune starts from the organ as it is, and doesn't keep it waiting" {
+  var recital = Recital(), organ = Organ()
+  _ = perform(edit recital, edit organ, [])
+  recital.play_again(edit organ)
+  var running = copy organ
+  recital.play_tune(:daisy)
+  for _ in 0..300 { expect recital.tick(edit organ, []) == running.tick([]) }
+  expect organ == running
 }
