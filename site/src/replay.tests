@@ -87,3 +87,36 @@ test "a replay puts the steam back at once, and the books say that it was made" 
   hear_out(tab)
   expect (tuning(tab), blame(tab)) == ("9% in tune (8% last time)", "Midship run: 4,041 of 12,358")
 }
+
+// The seconds of a roll, up to `seconds`, just after which the fire door was seen to be open.
+fn watch_door(tab: BrowserTab, seconds: Int, stoking: [Int] = []) -> List<Int> {
+  var openings = List<Int>()
+  for second in 0..seconds {
+    if stoking.has(second) { tab.click("Stoke") }
+    wait(400ms)
+    if tab.count(css(".door.open")) == 1 { openings.push(second) }
+    wait(600ms)
+  }
+
+  openings
+}
+
+test "a replay that's stopped and played again stokes where the first playing did" {
+  set_time_limit(180s)
+  tab = fresh_page()
+  tab.click("Daisy Bell")
+  stoking = [5, 10, 19, 28]
+  expect watch_door(tab, 30, stoking: stoking) == stoking
+  hear_out(tab)
+  (score, tables) = (tuning(tab), tab.texts(css("dialog tr")))
+
+  tab.click("Play these notes again")
+  expect watch_door(tab, 18, stoking: [15]) == [5, 10, 15]
+  tab.click("Stop the roll")
+  wait(20s)
+  tab.click("Play all the notes again")
+  expect watch_door(tab, 30) == stoking
+  hear_out(tab)
+  expect tuning(tab) == "{score} ({score.cut(' ').0} last time)"
+  expect tab.texts(css("dialog tr")) == tables
+}

@@ -210,6 +210,8 @@ pub fn Logbook.to_roll(self) -> Roll {
   }))
 }
 
+pub fn Logbook.end_of_last_note(self) -> Int { @strokes.map(stroke => stroke.end).max() else 0 }
+
 pub fn Logbook.overrun(self) -> Overrun? {
   claim (result == :too_long) == (@ticks > 9000)
 

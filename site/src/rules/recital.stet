@@ -1,15 +1,16 @@
 // The roll that's playing, and the page of the log that the organ's notes are written on.
+import ./history { History }
 import ./log { Logbook, Overrun }
 import ./notes { Note }
-import ./organ { Chore, Condition, Organ, Tick }
+import ./organ { Chore, Organ, Tick }
 import ./pipes { Pipe }
-import ./roll { Roll }
+import ./roll { Roll, leader_ticks }
 import ./tunes { Tune }
 
 const own_title = "Your own playing"
 
-// A replay can be compared with last time only if it starts from the organ as it was then.
-pub data LastTime { start: Condition, score: Int }
+// A replay can be compared with last time only if the organ goes through all that it did then.
+pub data LastTime { history: History, score: Int }
 
 // A tune from the shelf, or the replay of an earlier page. If that page overran what's kept, its
 // replay has only the notes.
@@ -20,20 +21,19 @@ pub data Piece { title: Text, roll: Roll, origin: Origin }
 // opened a valve that the roll didn't.
 pub data Replay { piece: Piece, is_whole: Bool = false, is_joined: Bool = false }
 
-// `start` is how the organ stood as the page's first note began.
 pub data LogPage {
   title: Text = own_title,
   logbook: Logbook = Logbook(),
-  start: Condition,
+  history: History,
   replay: Replay? = none,
 }
 
 fn LogPage.new(piece: Piece?, organ: Organ) -> LogPage {
-  start = organ.condition()
-  playing = piece else return LogPage { start }
+  history = History { start: organ.condition() }
+  playing = piece else return LogPage { history }
   LogPage {
     title: playing.title,
-    start,
+    history,
     replay: if playing.origin is not :shelf { Replay { piece: playing } } else { none },
   }
 }
@@ -53,7 +53,10 @@ fn LogPage.to_piece(self) -> Piece {
   if @replay is some(replay) and not replay.is_whole { return replay.piece }
   origin: Origin = match @logbook.overrun() {
     some(overrun) => :overrun(overrun)
-    none => :last_time(LastTime { start: @start, score: @logbook.percent_judged(:in_tune) })
+    none => :last_time(LastTime {
+      history: @history.before(@logbook.end_of_last_note()),
+      score: @logbook.percent_judged(:in_tune),
+    })
   }
 
   Piece { title: @title, roll: @logbook.to_roll(), origin }
@@ -83,7 +86,7 @@ pub fn Recital.play_again(edit self, edit organ: Organ) {
   claim identical(@page, old @page)
 
   piece = @page.to_piece()
-  if piece.origin is :last_time(last_time) { organ.put_back(last_time.start) }
+  if piece.origin is :last_time(last_time) { organ.put_back(last_time.history.start) }
   @play(piece)
 }
 
@@ -104,7 +107,15 @@ pub fn Recital.finish(edit self) {
 }
 
 pub fn Recital.attend(edit self, edit organ: Organ, chore: Chore) {
-  if organ.attend(chore) { @is_organ_waiting = false }
+  if not organ.attend(chore) { return }
+  @is_organ_waiting = false
+  if not @is_page_finished { @page.history.add(@page.logbook.ticks, chore) }
+}
+
+// Does again whatever was done just before this tick of the performance that's being replayed.
+fn Recital.repeat_history(edit self, edit organ: Organ) {
+  some(Piece { origin: :last_time(last_time), .. }) = @piece else return
+  for chore in last_time.history.due(@position - leader_ticks) { @attend(edit organ, chore) }
 }
 
 pub fn Recital.has_roll_run_out(self) -> Bool {
@@ -132,6 +143,7 @@ pub fn Recital.tick(edit self, edit organ: Organ, held: [Note]) -> Tick {
         + result.flow.shortfalls[Int(pipe)]
   }
 
+  @repeat_history(edit organ)
   punched = @piece?.roll.open_at(@position) else []
   open = held + punched
   if @is_page_finished and not open.is_empty() {

@@ -128,16 +128,36 @@ fn findings(recital: Recital) -> Findings {
   }
 }
 
+// Keys that are held after some chores and pauses.
+data Move { lulls: Lulls, beat: Beat }
+type Moves = List<Move> where it.size <= 3
+
+// Plays a chord that sags and then the moves, with each pause kept short.
+fn improvise(edit recital: Recital, edit organ: Organ, moves: [Move]) {
+  _ = recital.tick(edit organ, [0, 4, 7])
+  for move in moves {
+    pass(edit recital, edit organ, move.lulls.map(lull => if lull is :pause(tenths) {
+      Lull.pause(tenths % 2)
+    } else {
+      lull
+    }))
+
+    for _ in 0..=move.beat.ticks / 10 { _ = recital.tick(edit organ, move.beat.keys) }
+  }
+
+  recital.finish()
+}
+
 test "with the same pipes, a replay that's left alone finds just what was found last time" (
   wide: Pipe?,
   before: Lulls,
-  beats: Beats,
+  moves: Moves,
   while_reading: Lulls,
 ) {
   var recital = Recital(), organ = Organ()
   if wide is some(pipe) { organ.toggle_width(pipe) }
   pass(edit recital, edit organ, before)
-  _ = perform(edit recital, edit organ, beats)
+  improvise(edit recital, edit organ, moves)
   last_time = findings(recital)
 
   // The second time around it's a replay of a replay.
@@ -196,4 +216,47 @@ test "a tune starts from the organ as it is, and doesn't keep it waiting" {
   recital.play_tune(:daisy)
   for _ in 0..300 { expect recital.tick(edit organ, []) == running.tick([]) }
   expect organ == running
+}
+
+// Replays the page, and returns the ticks of the roll in which the fire door opened. The player
+// stokes just before each of the ticks in `stoking`.
+fn door_openings(edit recital: Recital, edit organ: Organ, stoking: [Int] = []) -> List<Int> {
+  var openings = List<Int>()
+  recital.play_again(edit organ)
+  while not recital.has_roll_run_out() {
+    (at, coal) = (recital.position, organ.fire.coal)
+    if stoking.has(at) { recital.attend(edit organ, :stoke) }
+    _ = recital.tick(edit organ, [])
+    if organ.fire.coal > coal { openings.push(at) }
+  }
+
+  recital.finish()
+  openings
+}
+
+// Holds C5 for two seconds and rests for one, and stokes just before each of these ticks.
+fn hold_and_stoke(edit recital: Recital, edit organ: Organ, stoking: [Int]) {
+  for at in 0..300 {
+    if stoking.has(at) { recital.attend(edit organ, :stoke) }
+    _ = recital.tick(edit organ, if at < 200 { [12] } else { [] })
+  }
+
+  recital.finish()
+}
+
+test "a replay repeats the stokes that took effect before its last note ended, and no others" {
+  (stoking, repeated) =
+    each(([10, 59, 60], [310, 360]), ([1, 2, 199], [301, 499]), ([5, 200, 250], [305]))
+  var recital = Recital(), organ = Organ()
+  hold_and_stoke(edit recital, edit organ, stoking)
+  expect door_openings(edit recital, edit organ) == repeated
+}
+
+test "her own stoke can crowd out a repeated one, and is then the one that's repeated" {
+  var recital = Recital(), organ = Organ()
+  hold_and_stoke(edit recital, edit organ, [40, 150])
+  score = recital.page.logbook.percent_judged(:in_tune)
+  expect door_openings(edit recital, edit organ, stoking: [320]) == [320, 450]
+  expect recital.page.score_to_beat() == score
+  expect door_openings(edit recital, edit organ) == [320, 450]
 }
