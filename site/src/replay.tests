@@ -1,6 +1,6 @@
 import test_tabs { BrowserTab, becomes_true, css, open_blank_tab, wait }
 import ./audio/web_audio { Speakers }
-import ./helpers { FakeSpeakers, gauge, hold_for, numbers }
+import ./helpers { FakeSpeakers, gauge, hold_for, keys_down, numbers }
 
 with test_tabs, Speakers = FakeSpeakers {}
 
@@ -119,4 +119,42 @@ test "a replay that's stopped and played again stokes where the first playing di
   hear_out(tab)
   expect tuning(tab) == "{score} ({score.cut(' ').0} last time)"
   expect tab.texts(css("dialog tr")) == tables
+}
+
+test "a long silence is cut to two seconds, but the brass cools for all of it" {
+  set_time_limit(120s)
+  tab = fresh_page()
+  hold_for(tab, c5, 1s)
+  wait(30s)
+  hold_for(tab, c5, 1s)
+  tab.press("shift+l")
+  expect tuning(tab) == "80% in tune"
+
+  // The notes run from three seconds to four, and from six to seven.
+  tab.click("Play these notes again")
+  for (time, keys) in [(3800ms, 1), (400ms, 0), (1600ms, 0), (400ms, 1)] {
+    wait(time)
+    expect keys_down(tab).size == keys
+  }
+
+  hear_out(tab)
+  expect tuning(tab) == "80% in tune (80% last time)"
+}
+
+test "a drain in a long silence is repeated, and again in a replay of the replay" {
+  set_time_limit(120s)
+  tab = fresh_page()
+  hold_for(tab, triad, 1s)
+  wait(20s)
+  tab.click("Drain")
+  wait(2s)
+  hold_for(tab, triad, 1s)
+  tab.press("shift+l")
+  expect (tuning(tab), blame(tab)) == ("58% in tune", "Bass branch: 2,316 of 2,772")
+
+  replay(tab)
+  expect (tuning(tab), blame(tab)) == ("58% in tune (58% last time)", "Bass branch: 2,316 of 2,772")
+  tab.click("Widen the Bass branch")
+  replay(tab)
+  expect tuning(tab) == "83% in tune (58% last time)"
 }

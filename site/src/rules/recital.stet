@@ -109,13 +109,25 @@ pub fn Recital.finish(edit self) {
 pub fn Recital.attend(edit self, edit organ: Organ, chore: Chore) {
   if not organ.attend(chore) { return }
   @is_organ_waiting = false
-  if not @is_page_finished { @page.history.add(@page.logbook.ticks, chore) }
+  if not @is_page_finished { @page.history.add_chore(@page.logbook.ticks, chore) }
 }
 
-// Does again whatever was done just before this tick of the performance that's being replayed.
+// Takes the organ through whatever came just before this tick of the performance that's being
+// replayed.
 fn Recital.repeat_history(edit self, edit organ: Organ) {
   some(Piece { origin: :last_time(last_time), .. }) = @piece else return
-  for chore in last_time.history.due(@position - leader_ticks) { @attend(edit organ, chore) }
+  for event in last_time.history.due(@position - leader_ticks) {
+    match event {
+      :chore(chore) => @attend(edit organ, chore)
+      :unheard(ticks) => @pass_unheard(edit organ, ticks)
+    }
+  }
+}
+
+// Every valve is shut for these ticks, even one that the player is holding.
+fn Recital.pass_unheard(edit self, edit organ: Organ, ticks: Size) {
+  for _ in 0..ticks { _ = organ.tick([]) }
+  if not @is_page_finished { @page.history.add_unheard(@page.logbook.ticks, ticks) }
 }
 
 pub fn Recital.has_roll_run_out(self) -> Bool {
@@ -155,7 +167,9 @@ pub fn Recital.tick(edit self, edit organ: Organ, held: [Note]) -> Tick {
   tick = if @is_organ_waiting { organ.still_tick() } else { organ.tick(open) }
   if @piece is not none { @position += 1 }
   if @is_page_finished { return tick }
+  clock = @page.logbook.ticks
   @page.logbook.record(tick)
+  if @page.logbook.ticks == clock { @page.history.add_unheard(clock, 1) }
   if edit @page.replay is some(replay) {
     replay.is_whole = replay.piece.roll.holes.all(hole => hole.end <= @position)
     if held.any(note => not punched.has(note)) { replay.is_joined = true }

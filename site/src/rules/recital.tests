@@ -132,16 +132,11 @@ fn findings(recital: Recital) -> Findings {
 data Move { lulls: Lulls, beat: Beat }
 type Moves = List<Move> where it.size <= 3
 
-// Plays a chord that sags and then the moves, with each pause kept short.
+// Plays a chord that sags and then the moves.
 fn improvise(edit recital: Recital, edit organ: Organ, moves: [Move]) {
   _ = recital.tick(edit organ, [0, 4, 7])
   for move in moves {
-    pass(edit recital, edit organ, move.lulls.map(lull => if lull is :pause(tenths) {
-      Lull.pause(tenths % 2)
-    } else {
-      lull
-    }))
-
+    pass(edit recital, edit organ, move.lulls)
     for _ in 0..=move.beat.ticks / 10 { _ = recital.tick(edit organ, move.beat.keys) }
   }
 
@@ -259,4 +254,48 @@ test "her own stoke can crowd out a repeated one, and is then the one that's rep
   expect door_openings(edit recital, edit organ, stoking: [320]) == [320, 450]
   expect recital.page.score_to_beat() == score
   expect door_openings(edit recital, edit organ) == [320, 450]
+}
+
+// What the player does in one tick of a replay, which is three times `at`.
+data Meddling { at: u8, chore: Chore?, keys: Keys }
+type Meddlings = List<Meddling> where it.size <= 4
+
+test "a replay that's played along with is a performance like any other" (
+  moves: Moves,
+  meddlings: Meddlings,
+  held_throughout: Note?,
+) {
+  var recital = Recital(), organ = Organ()
+  improvise(edit recital, edit organ, moves)
+  recital.play_again(edit organ)
+  while not recital.has_roll_run_out() {
+    var held: List<Note> = if held_throughout is some(note) { [note] } else { [] }
+    for meddling in meddlings.filter(meddling => 3 * Int(meddling.at) == recital.position) {
+      if meddling.chore is some(chore) { recital.attend(edit organ, chore) }
+      held += meddling.keys
+    }
+
+    _ = recital.tick(edit organ, held)
+  }
+
+  recital.finish()
+  last_time = findings(recital)
+  _ = replay(edit recital, edit organ)
+  expect findings(recital) == last_time
+}
+
+test "a silence is heard for two seconds at most, and the organ goes through all of it" {
+  silence = each(199, 200, 201, 6000)
+  var recital = Recital(), organ = Organ()
+  for at in 0..=silence + 1 {
+    if at == silence - 60 { recital.attend(edit organ, :stoke) }
+    _ = recital.tick(edit organ, if 0 < at <= silence { [] } else { [12] })
+  }
+
+  at_the_end = organ.condition()
+  recital.finish()
+  heard = replay(edit recital, edit organ, limit: 302 + min(silence, 200))
+  rest: Heard = List.filled(min(silence, 200), [])
+  expect heard[300..] == [[12]] + rest + [[12]]
+  expect organ.condition() == at_the_end
 }
