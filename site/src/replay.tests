@@ -158,3 +158,27 @@ test "a drain in a long silence is repeated, and again in a replay of the replay
   replay(tab)
   expect tuning(tab) == "83% in tune (58% last time)"
 }
+
+test "after a silence of over a minute, a replay leaves the organ as it is and says why" {
+  set_time_limit(120s)
+  tab = fresh_page()
+  hold_for(tab, c5, 1s)
+  wait(70s)
+  hold_for(tab, c5, 1s)
+  tab.press("shift+l")
+  expect tab.count(css(".overrun")) == 0
+
+  (ledger, wet) = (numbers(tab, ".ledger b"), tab.count(css(".water.wet")))
+  tab.click("Play these notes again")
+  expect numbers(tab, ".ledger b") == ledger and tab.count(css(".water.wet")) == wet and wet == 31
+  hear_out(tab)
+  expect not tab.has_text(css("dialog"), "last time")
+  expect tab.texts(css(".overrun")) == [
+    "A silence of over 60 seconds was too long for a comparison, so this replay didn't put the organ back.",
+  ]
+
+  // That replay's own silence was only two seconds long.
+  score = tuning(tab)
+  replay(tab)
+  expect tuning(tab) == "{score} ({score.cut(' ').0} last time)" and tab.count(css(".overrun")) == 0
+}

@@ -1,8 +1,9 @@
 // The engineer's log, which the player reads after a performance.
 import icons { Icon }
 import widgets/dialog { Dialog }
-import ../rules/log { Logbook }
+import ../rules/log { Logbook, Overrun, kept_ticks, longest_repeated_silence }
 import ../rules/pipes { Refit, most_wide_pipes }
+import ../rules/units { ticks_per_second }
 import ../rules/verdict { Verdict }
 import ../session
 import ./chart { Chart }
@@ -14,6 +15,15 @@ table remedy(fault: Verdict?) -> Str {
   some(:sputtering) => "Water was the main fault. Drain the whistles before you begin."
   some(:choked)     => "Choked whistles were the main fault. Keep steam up, or thin the chords."
   _                 => "Not a sour note. They'll have heard that in the next county."
+}
+
+fn why_not_compared(overrun: Overrun) -> Text {
+  cause = match overrun {
+    :too_long => "A performance of over {kept_ticks / ticks_per_second} seconds"
+    :long_silence => "A silence of over {longest_repeated_silence / ticks_per_second} seconds"
+  }
+
+  "{cause} was too long for a comparison, so this replay didn't put the organ back."
 }
 
 fn spare_bore(refit: Refit) -> Text {
@@ -45,7 +55,11 @@ pub view Report() {
     } else {
       <div class="findings">
         <Blame log={@page.logbook}/>
-        <Tuning log={@page.logbook} score_to_beat={@page.score_to_beat()}/>
+        <Tuning
+          log={@page.logbook}
+          score_to_beat={@page.score_to_beat()}
+          overrun={@page.replayed_overrun()}
+        />
       </div>
       <Chart log={@page.logbook}/>
       <div class="tables">
@@ -78,7 +92,7 @@ view Blame(log: Logbook) {
   </section>
 }
 
-view Tuning(log: Logbook, score_to_beat: Int?) {
+view Tuning(log: Logbook, score_to_beat: Int?, overrun: Overrun?) {
   <section class="tuning">
     <h3>
       <b>"{log.percent_judged(:in_tune)}%"</b>
@@ -86,5 +100,6 @@ view Tuning(log: Logbook, score_to_beat: Int?) {
       if score_to_beat is some(score) { <small>" ({score}% last time)"</small> }
     </h3>
     <p>{remedy(log.worst_fault())}</p>
+    if overrun is some(cause) { <p class="overrun">{why_not_compared(cause)}</p> }
   </section>
 }

@@ -148,6 +148,10 @@ test "a long performance is replayed from partway, and so isn't compared with la
   expect keys_down(tab) == ["]"]
   wait(86s)
   expect tab.texts(css(".tuning h3")) == ["99% in tune"]
+  expect tab.has_text(
+    css(".overrun"),
+    "A performance of over 90 seconds was too long for a comparison",
+  )
 }
 
 test "a third pipe can be widened only by giving up one of the other two" {

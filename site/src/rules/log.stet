@@ -20,6 +20,9 @@ const longest_rest_ticks = 2 * ticks_per_second
 pub const kept_ticks = 90 * ticks_per_second
 const ticks_per_reading = 20
 
+// A replay takes the organ through a silence only if it's no longer than this.
+pub const longest_repeated_silence = 60 * ticks_per_second
+
 // All the times that one set of valves was open together. `delivered` is the steam that they got.
 pub data Chord { notes: List<Note>, ticks: Size = 0, delivered: Units = 0, shortfalls: Shortfalls }
 
@@ -29,7 +32,7 @@ pub data Stroke { note: Note, start: Int, end: Int, verdict: Verdict }
 pub data Reading { at: Int, pressure: Pressure }
 
 // Why a performance can't be gone through again just as it was.
-pub type Overrun = too_long
+pub type Overrun = too_long | long_silence
 
 pub type Logbook {
   pub readonly ticks: Int = 0,
@@ -39,6 +42,7 @@ pub type Logbook {
   chords: Map<List<Note>, Chord> = Map(),
   verdict_ticks: Map<Verdict, Size> = Map(),
   ticks_of_rest: Int = longest_rest_ticks,
+  longest_silence: Int = 0,
 }
   claim every notes, chord in @chords { chord.notes == notes and notes.size >= 3 }
   claim @ticks >= 0 and every stroke in @strokes { stroke.start < stroke.end }
@@ -72,6 +76,16 @@ pub fn Logbook.record(edit self, tick: Tick) {
     @ticks_judged(verdict) == old @ticks_judged(verdict) + judged(tick, verdict, note_count)
   }
 
+  // A silence is measured when a note ends it, so the ones before and after the playing don't
+  // count.
+  claim @ticks_of_rest == if played.is_empty() { old @ticks_of_rest + 1 } else { 0 }
+  claim @longest_silence
+    == if played.is_empty() or old @ticks == 0 {
+      old @longest_silence
+    } else {
+      max(old @longest_silence, old @ticks_of_rest)
+    }
+
   // The strokes gain just this tick's open valves, and lose nothing from the last 90 seconds.
   claim played.is_empty() or @ticks == old @ticks + 1
   claim every note: Note {
@@ -104,6 +118,10 @@ pub fn Logbook.record(edit self, tick: Tick) {
   }
 
   if open.size >= smallest_chord { @record_chord(open, tick) }
+  if not open.is_empty() and not @is_empty() {
+    @longest_silence = max(@longest_silence, @ticks_of_rest)
+  }
+
   @ticks_of_rest = if open.is_empty() { @ticks_of_rest + 1 } else { 0 }
   if @ticks_of_rest <= longest_rest_ticks { @advance_clock(tick.supply) }
 }
@@ -214,8 +232,10 @@ pub fn Logbook.end_of_last_note(self) -> Int { @strokes.map(stroke => stroke.end
 
 pub fn Logbook.overrun(self) -> Overrun? {
   claim (result == :too_long) == (@ticks > 9000)
+  claim (result is none) == (@ticks <= 9000 and @longest_silence <= 6000)
 
-  if @oldest_kept() > 0 { :too_long } else { none }
+  if @oldest_kept() > 0 { return :too_long }
+  if @longest_silence > longest_repeated_silence { :long_silence } else { none }
 }
 
 // The chords with the most notes, and among equals those that went shortest of steam.

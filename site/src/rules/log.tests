@@ -131,3 +131,17 @@ test "a performance is too long once any of its notes isn't kept" {
   hold(edit log, [5], 1)
   expect log.overrun() == :too_long
 }
+
+test "a silence is too long only if it's over sixty seconds, and between two notes" {
+  var log = Logbook()
+  hold(edit log, [], 7000)
+  hold(edit log, [5], 1)
+  hold(edit log, [], 6000)
+  hold(edit log, [5], 1)
+  hold(edit log, [], 6001)
+  expect log.overrun() is none
+  hold(edit log, [5], 1)
+  hold(edit log, [], 10)
+  hold(edit log, [5], 1)
+  expect log.overrun() == :long_silence
+}

@@ -49,6 +49,11 @@ pub fn LogPage.score_to_beat(self) -> Int? {
   if replay.is_whole and not replay.is_joined { last_time.score } else { none }
 }
 
+// If this is the page of a replay that didn't put the organ back, says why it didn't.
+pub fn LogPage.replayed_overrun(self) -> Overrun? {
+  if @replay?.piece.origin is some(:overrun(overrun)) { overrun } else { none }
+}
+
 fn LogPage.to_piece(self) -> Piece {
   if @replay is some(replay) and not replay.is_whole { return replay.piece }
   origin: Origin = match @logbook.overrun() {

@@ -97,8 +97,9 @@ test "a replay that's stopped and then heard in full is compared with the first 
   expect recital.page.score_to_beat() == 83
 }
 
-// Whatever can happen to the organ while no key is down. A pause lasts for up to 25 seconds.
-type Lull = stoke | drain | pause(u8)
+// Whatever can happen to the organ while no key is down.
+type Lull = stoke | drain | pause(PauseTicks)
+type PauseTicks = Int where 0 <= it <= 6100
 type Lulls = List<Lull> where it.size <= 4
 
 fn pass(edit recital: Recital, edit organ: Organ, lulls: [Lull]) {
@@ -106,7 +107,7 @@ fn pass(edit recital: Recital, edit organ: Organ, lulls: [Lull]) {
     match lull {
       :stoke => recital.attend(edit organ, :stoke)
       :drain => recital.attend(edit organ, :drain)
-      :pause(tenths) => for _ in 0..=10 * Int(tenths) { _ = recital.tick(edit organ, []) }
+      :pause(ticks) => for _ in 0..ticks { _ = recital.tick(edit organ, []) }
     }
   }
 }
@@ -132,15 +133,24 @@ fn findings(recital: Recital) -> Findings {
 data Move { lulls: Lulls, beat: Beat }
 type Moves = List<Move> where it.size <= 3
 
-// Plays a chord that sags and then the moves.
-fn improvise(edit recital: Recital, edit organ: Organ, moves: [Move]) {
+// Plays a chord that sags and then the moves, and returns the longest silence between two notes.
+fn improvise(edit recital: Recital, edit organ: Organ, moves: [Move]) -> Int {
+  var silence = 0, longest = 0
   _ = recital.tick(edit organ, [0, 4, 7])
   for move in moves {
     pass(edit recital, edit organ, move.lulls)
     for _ in 0..=move.beat.ticks / 10 { _ = recital.tick(edit organ, move.beat.keys) }
+    silence += move.lulls.sum(lull => if lull is :pause(ticks) { ticks } else { 0 })
+    if move.beat.keys.is_empty() {
+      silence += Int(move.beat.ticks) / 10 + 1
+    } else {
+      longest = max(longest, silence)
+      silence = 0
+    }
   }
 
   recital.finish()
+  longest
 }
 
 test "with the same pipes, a replay that's left alone finds just what was found last time" (
@@ -152,7 +162,12 @@ test "with the same pipes, a replay that's left alone finds just what was found 
   var recital = Recital(), organ = Organ()
   if wide is some(pipe) { organ.toggle_width(pipe) }
   pass(edit recital, edit organ, before)
-  improvise(edit recital, edit organ, moves)
+  if improvise(edit recital, edit organ, moves) > 6000 {
+    // This one can't be put back, but its replay is a performance that can.
+    _ = replay(edit recital, edit organ)
+    expect recital.page.replayed_overrun() == :long_silence
+  }
+
   last_time = findings(recital)
 
   // The second time around it's a replay of a replay.
@@ -168,14 +183,14 @@ type Touch = stoke | drain | key | stop
 test "the organ waits through the leader, until the player does something to it" {
   touch = each(Touch.stoke, Touch.drain, Touch.key, Touch.stop)
   var recital = Recital(), organ = Organ()
-  pass(edit recital, edit organ, [:stoke, :pause(9)])
+  pass(edit recital, edit organ, [:stoke, :pause(90)])
   start = organ.condition()
   _ = perform(edit recital, edit organ, [])
-  pass(edit recital, edit organ, [:drain, :pause(200)])
+  pass(edit recital, edit organ, [:drain, :pause(2000)])
 
   recital.play_again(edit organ)
   put_back = copy organ
-  pass(edit recital, edit organ, [:pause(20)])
+  pass(edit recital, edit organ, [:pause(200)])
   expect organ == put_back and organ.condition() == start
 
   match touch {
@@ -266,7 +281,7 @@ test "a replay that's played along with is a performance like any other" (
   held_throughout: Note?,
 ) {
   var recital = Recital(), organ = Organ()
-  improvise(edit recital, edit organ, moves)
+  _ = improvise(edit recital, edit organ, moves)
   recital.play_again(edit organ)
   while not recital.has_roll_run_out() {
     var held: List<Note> = if held_throughout is some(note) { [note] } else { [] }
@@ -298,4 +313,26 @@ test "a silence is heard for two seconds at most, and the organ goes through all
   rest: Heard = List.filled(min(silence, 200), [])
   expect heard[300..] == [[12]] + rest + [[12]]
   expect organ.condition() == at_the_end
+}
+
+test "a performance that overran is replayed on the organ as it is, with no chores and no score" {
+  (overrun, held, silence) = each((Overrun.too_long, 9000, 100), (Overrun.long_silence, 1, 6001))
+  var recital = Recital(), organ = Organ()
+  for _ in 0..held { _ = recital.tick(edit organ, [31]) }
+  recital.attend(edit organ, :drain)
+  for _ in 0..silence { _ = recital.tick(edit organ, []) }
+  _ = recital.tick(edit organ, [31])
+  recital.finish()
+
+  // It's the same after a replay that was stopped early.
+  for limit in [301, 10_000] {
+    var running = copy organ
+    for open in replay(edit recital, edit organ, limit: limit) { _ = running.tick(open) }
+    if limit > 301 {
+      for _ in 0..60 { _ = running.tick([]) }
+    }
+
+    expect organ == running
+    expect recital.page.replayed_overrun() == overrun and recital.page.score_to_beat() is none
+  }
 }
