@@ -1,7 +1,8 @@
 // All that it takes, besides the notes, to put the organ through a performance again.
 import ./organ { Chore, Condition }
 
-// The log's clock stops in a long silence, but the organ doesn't. Those ticks go unheard in a replay.
+// The log's clock stops in a long silence, but the organ doesn't. Those ticks go unheard in a
+// replay.
 pub type Event = chore(Chore) | unheard(ticks: Size)
 
 // It came just before the log's tick `at`, and after the entries that are listed before it.

@@ -54,6 +54,7 @@ pub fn Organ.put_back(edit self, condition: Condition) {
   // All that the organ has is as it was, apart from its books and its pipes.
   claim @boiler.stored == condition.charge and @fire == condition.fire
   claim @whistles == condition.whistles and @drain_ticks == condition.drain_ticks
+  claim @condition() == condition
 
   // Steam that's put back counts as made, and steam that's taken out as vented. Each whistle's
   // water counts as made and condensed if it's put back, and as drained if it's taken out.
@@ -98,6 +99,8 @@ pub fn Organ.drain(edit self) {
 pub fn Organ.attend(edit self, chore: Chore) -> Bool {
   claim result == if chore == :stoke { old @fire.can_stoke() } else { not old @is_draining() }
   claim result or identical(self, old self)
+  claim if result and chore == :stoke { @fire.coal > old @fire.coal }
+  claim if result and chore == :drain { @is_draining() }
 
   match chore {
     :stoke if @fire.can_stoke() => @stoke()
@@ -110,6 +113,8 @@ pub fn Organ.attend(edit self, chore: Chore) -> Bool {
 
 // A tick in which time stands still for the organ, so no steam moves.
 pub fn Organ.still_tick(self) -> Tick {
+  claim result.voices.size == note_count and every voice in result.voices { voice == :shut }
+
   supply = if @is_draining() { @boiler.pressure() * 2 / 3 } else { @boiler.pressure() }
   Tick {
     supply,

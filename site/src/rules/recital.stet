@@ -1,4 +1,5 @@
 // The roll that's playing, and the page of the log that the organ's notes are written on.
+import ./boiler { keeps_books }
 import ./history { History }
 import ./log { Logbook, Overrun }
 import ./notes { Note }
@@ -77,6 +78,13 @@ pub type Recital {
   pub readonly position: Int = 0,
   is_organ_waiting: Bool = false,
 }
+  // The organ waits only for the first note of a replay that put it back.
+  claim if @is_organ_waiting { @is_page_finished and @piece?.origin is some(:last_time(_)) }
+
+// Nothing that's played winds the books back or changes which pipes are wide.
+spec fn keeps_books_and_pipes(before: Organ, after: Organ) -> Bool {
+  keeps_books(before.boiler, after.boiler) and after.refit == before.refit
+}
 
 pub fn Recital.new() -> Recital { Recital {} }
 
@@ -88,7 +96,27 @@ pub fn Recital.play_tune(edit self, tune: Tune) {
 
 // Plays the page's notes over on the organ as it was, so that a change to the pipes can be heard.
 pub fn Recital.play_again(edit self, edit organ: Organ) {
-  claim identical(@page, old @page)
+  claim identical(@page, old @page) and keeps_books_and_pipes(old organ, organ)
+
+  // A replay that was stopped early is started over. Any other page is played from its own start,
+  // with its own score to beat, unless it overran.
+  claim @piece is some(piece) and match @page.replay {
+    some(replay) if not replay.is_whole => piece == replay.piece
+    else => match piece.origin {
+      :shelf => false
+      :overrun(overrun) => @page.logbook.overrun() == overrun
+      :last_time(last_time) => @page.logbook.overrun() is none
+        and last_time.history.start == @page.history.start
+        and last_time.score == @page.logbook.percent_judged(:in_tune)
+    }
+  }
+
+  // With a score to beat, the organ is put back and waits. Without one it's left alone.
+  claim if @piece?.origin is some(:last_time(last_time)) {
+    organ.condition() == last_time.history.start and @is_organ_waiting
+  } else {
+    identical(organ, old organ)
+  }
 
   piece = @page.to_piece()
   if piece.origin is :last_time(last_time) { organ.put_back(last_time.history.start) }
@@ -112,6 +140,10 @@ pub fn Recital.finish(edit self) {
 }
 
 pub fn Recital.attend(edit self, edit organ: Organ, chore: Chore) {
+  claim keeps_books_and_pipes(old organ, organ) and @page.history.start == old @page.history.start
+  claim if @is_page_finished { identical(@page, old @page) }
+  claim if @is_organ_waiting { identical(organ, old organ) }
+
   if not organ.attend(chore) { return }
   @is_organ_waiting = false
   if not @is_page_finished { @page.history.add_chore(@page.logbook.ticks, chore) }
@@ -132,7 +164,7 @@ fn Recital.repeat_history(edit self, edit organ: Organ) {
 // Every valve is shut for these ticks, even one that the player is holding.
 fn Recital.pass_unheard(edit self, edit organ: Organ, ticks: Size) {
   for _ in 0..ticks { _ = organ.tick([]) }
-  if not @is_page_finished { @page.history.add_unheard(@page.logbook.ticks, ticks) }
+  @page.history.add_unheard(@page.logbook.ticks, ticks)
 }
 
 pub fn Recital.has_roll_run_out(self) -> Bool {
@@ -160,7 +192,17 @@ pub fn Recital.tick(edit self, edit organ: Organ, held: [Note]) -> Tick {
         + result.flow.shortfalls[Int(pipe)]
   }
 
-  @repeat_history(edit organ)
+  // A page's start is the organ as its first note began, and it stays so.
+  claim @is_page_finished
+    or @page.history.start
+      == if old @is_page_finished { old organ.condition() } else { old @page.history.start }
+
+  // A waiting organ doesn't change at all until a valve opens.
+  claim @is_organ_waiting == (old @is_organ_waiting and is_silent)
+  claim if @is_organ_waiting { identical(organ, old organ) }
+  claim keeps_books_and_pipes(old organ, organ)
+
+  if not @is_page_finished { @repeat_history(edit organ) }
   punched = @piece?.roll.open_at(@position) else []
   open = held + punched
   if @is_page_finished and not open.is_empty() {
@@ -170,6 +212,7 @@ pub fn Recital.tick(edit self, edit organ: Organ, held: [Note]) -> Tick {
   }
 
   tick = if @is_organ_waiting { organ.still_tick() } else { organ.tick(open) }
+  prove if open.first() is some(note) { tick.voices[note] != :shut }
   if @piece is not none { @position += 1 }
   if @is_page_finished { return tick }
   clock = @page.logbook.ticks
