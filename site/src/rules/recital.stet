@@ -141,6 +141,7 @@ pub fn Recital.finish(edit self) {
 
 pub fn Recital.attend(edit self, edit organ: Organ, chore: Chore) {
   claim keeps_books_and_pipes(old organ, organ) and @page.history.start == old @page.history.start
+  claim identical(@page, LogPage { ..old @page, history: @page.history })
   claim if @is_page_finished { identical(@page, old @page) }
   claim if @is_organ_waiting { identical(organ, old organ) }
 
@@ -196,6 +197,12 @@ pub fn Recital.tick(edit self, edit organ: Organ, held: [Note]) -> Tick {
   claim @is_page_finished
     or @page.history.start
       == if old @is_page_finished { old organ.condition() } else { old @page.history.start }
+
+  // A replay's page keeps the piece that it's repeating, in case it's stopped early.
+  spec replaying = if (old @piece)?.origin is some(:shelf) { none } else { old @piece }
+  claim @is_page_finished
+    or @page.replay?.piece
+      == if old @is_page_finished { replaying } else { old @page.replay?.piece }
 
   // A waiting organ doesn't change at all until a valve opens.
   claim @is_organ_waiting == (old @is_organ_waiting and is_silent)
