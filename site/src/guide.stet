@@ -3,7 +3,7 @@ import widgets/dialog { Dialog }
 import widgets/shortcuts
 import ./orders
 import ./rules/notes { minimum_pressure, note_count }
-import ./rules/units { psi }
+import ./rules/units { exact_psi, psi }
 import ./rules/verdict { Verdict, tolerated_cents }
 import ./rules/whistle { voiced_pressure }
 import ./session
@@ -14,8 +14,8 @@ fn meaning(verdict: Verdict) -> Text {
     :cold => "An idle whistle turns blue and goes flat. Playing or draining warms it."
     :sagging => "The pitch falls as the pressure drops below {psi(voiced_pressure)} psi."
     :sputtering => "Water has collected in the glass under a cold whistle."
-    :choked => "It only hisses. The lowest whistle needs over {psi(minimum_pressure(0))} psi to"
-      + " speak, and the highest over {psi(minimum_pressure(note_count - 1))}."
+    :choked => "It only hisses. The lowest whistle needs over {exact_psi(minimum_pressure(0))} psi"
+      + " to speak, and the highest over {exact_psi(minimum_pressure(note_count - 1))} psi."
   }
 }
 

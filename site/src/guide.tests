@@ -7,7 +7,10 @@ with test_tabs, Speakers = FakeSpeakers {}
 test "the guide gives the organ's own limits, and the keys work again once it's closed" {
   tab = open_tab("/")
   tab.click("How it works")
-  expect tab.has_text(css(".verdicts"), "needs over 30 psi to speak, and the highest over 45.")
+  expect tab.has_text(
+    css(".verdicts"),
+    "needs over 30 psi to speak, and the highest over 45.5 psi.",
+  )
   expect tab.has_text(css(".verdicts"), "below 75 psi")
   expect tab.has_text(css("dialog"), "A replay puts the organ back as it was at your first note")
   tab.click("Back to the organ")

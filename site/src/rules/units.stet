@@ -13,4 +13,9 @@ pub type Units = Int where it >= 0
 // Rounds down, so that a gauge never shows more than there is.
 pub fn psi(pressure: Pressure) -> Int { pressure / 10 }
 
+pub fn exact_psi(pressure: Pressure) -> Text {
+  if pressure % 10 == 0 { "{psi(pressure)}" } else { "{psi(pressure)}.{pressure % 10}" }
+}
+
 expect psi(top_pressure) == 100 and psi(799) == 79
+expect exact_psi(300) == "30" and exact_psi(455) == "45.5"
