@@ -27,7 +27,7 @@ pub type Organ {
   claim every method {
     keeps_books(old @boiler, @boiler) and @water_shed >= old @water_shed
   }
-  claim every method except [toggle_width] { @refit == old @refit }
+  claim every method except [toggle_width, fit] { @refit == old @refit }
 
 // How the organ stood at one moment. It leaves out the books and the pipes, which never go back.
 pub data Condition { charge: Charge, fire: Fire, whistles: List<Whistle>, drain_ticks: Size }
@@ -86,6 +86,12 @@ pub fn Organ.toggle_width(edit self, pipe: Pipe) {
   claim @refit.wide.has(pipe) == (not old @refit.wide.has(pipe) and old @refit.wide.size < 2)
 
   @refit.toggle(pipe)
+}
+
+pub fn Organ.fit(edit self, refit: Refit) {
+  claim identical(self, Organ { ..old self, refit })
+
+  @refit = refit
 }
 
 pub fn Organ.is_draining(self) -> Bool { @drain_ticks > 0 }

@@ -4,18 +4,17 @@ import ./history { History }
 import ./log { Logbook, Overrun }
 import ./notes { Note }
 import ./organ { Chore, Organ, Tick }
-import ./pipes { Pipe }
+import ./performance { KeptRoll, Performance, Playing }
+import ./pipes { Pipe, Refit }
 import ./roll { Roll, leader_ticks }
 import ./tunes { Tune }
 
 const own_title = "Your own playing"
 
-// A replay can be compared with last time only if the organ goes through all that it did then.
-pub data LastTime { history: History, score: Int }
-
-// A tune from the shelf, or the replay of an earlier page. If that page overran what's kept, its
-// replay has only the notes.
-pub type Origin = shelf | last_time(LastTime) | overrun(Overrun)
+// A tune from the shelf, or the replay of an earlier page or a kept roll. A replay can be compared
+// with last time only if the organ goes through all that it did then. If the page overran what's
+// kept, its replay has only the notes.
+pub type Origin = shelf | last_time(Playing) | overrun(Overrun)
 pub data Piece { title: Text, roll: Roll, origin: Origin }
 
 // A replay is whole once its last note has been heard to the end. It's joined once the player has
@@ -26,15 +25,17 @@ pub data LogPage {
   title: Text = own_title,
   logbook: Logbook = Logbook(),
   history: History,
+  refit: Refit,
   replay: Replay? = none,
 }
 
 fn LogPage.new(piece: Piece?, organ: Organ) -> LogPage {
   history = History { start: organ.condition() }
-  playing = piece else return LogPage { history }
+  playing = piece else return LogPage { history, refit: organ.refit }
   LogPage {
     title: playing.title,
     history,
+    refit: organ.refit,
     replay: if playing.origin is not :shelf { Replay { piece: playing } } else { none },
   }
 }
@@ -59,13 +60,29 @@ fn LogPage.to_piece(self) -> Piece {
   if @replay is some(replay) and not replay.is_whole { return replay.piece }
   origin: Origin = match @logbook.overrun() {
     some(overrun) => :overrun(overrun)
-    none => :last_time(LastTime {
-      history: @history.before(@logbook.end_of_last_note()),
-      score: @logbook.percent_judged(:in_tune),
-    })
+    none => :last_time(@playing())
   }
 
   Piece { title: @title, roll: @logbook.to_roll(), origin }
+}
+
+fn LogPage.playing(self) -> Playing {
+  Playing {
+    history: @history.before(@logbook.end_of_last_note()),
+    refit: @refit,
+    score: @logbook.percent_judged(:in_tune),
+  }
+}
+
+// What the replay button would play. It's none if that's too long for a comparison.
+pub fn LogPage.to_keep(self) -> Performance? {
+  piece = @to_piece()
+  :last_time(playing) = piece.origin else return none
+  Performance { roll: piece.roll, playing }
+}
+
+pub fn LogPage.why_not_kept(self) -> Overrun? {
+  if @is_cut_short() { @replayed_overrun() } else { @logbook.overrun() }
 }
 
 // A page is finished when it's read or a roll starts, and only the next note replaces it.
@@ -118,7 +135,29 @@ pub fn Recital.play_again(edit self, edit organ: Organ) {
     identical(organ, old organ)
   }
 
-  piece = @page.to_piece()
+  @replay(edit organ, @page.to_piece())
+}
+
+pub fn Recital.play_kept(edit self, edit organ: Organ, kept: KeptRoll) {
+  @replay(edit organ, Piece {
+    title: kept.name,
+    roll: kept.best.roll,
+    origin: :last_time(kept.best.playing),
+  })
+}
+
+// The score that a performance really gives on its own pipes, left alone. It's played on a spare
+// organ, by the same code as any replay.
+pub fn rehearse(performance: Performance) -> Int {
+  Performance { roll, playing } = performance
+  var recital = Recital(), organ = Organ()
+  organ.fit(playing.refit)
+  recital.replay(edit organ, Piece { title: own_title, roll, origin: :last_time(playing) })
+  while not recital.has_roll_run_out() { _ = recital.tick(edit organ, []) }
+  recital.page.logbook.percent_judged(:in_tune)
+}
+
+fn Recital.replay(edit self, edit organ: Organ, take piece: Piece) {
   if piece.origin is :last_time(last_time) { organ.put_back(last_time.history.start) }
   @play(piece)
 }

@@ -326,6 +326,7 @@ test "a performance that overran is replayed on the organ as it is, with no chor
 
   // It's the same after a replay that was stopped early.
   for limit in [301, 10_000] {
+    expect recital.page.to_keep() is none and recital.page.why_not_kept() == overrun
     var running = copy organ
     for open in replay(edit recital, edit organ, limit: limit) { _ = running.tick(open) }
     if limit > 301 {
@@ -335,4 +336,41 @@ test "a performance that overran is replayed on the organ as it is, with no chor
     expect organ == running
     expect recital.page.replayed_overrun() == overrun and recital.page.score_to_beat() is none
   }
+}
+
+test "a page is kept with the pipes that it was played on, and gives its score again on them" (
+  wide: Pipe?,
+  ticked_later: Pipe,
+  before: Lulls,
+  moves: Moves,
+) {
+  var recital = Recital(), organ = Organ()
+  if wide is some(pipe) { organ.toggle_width(pipe) }
+  refit = organ.refit
+  pass(edit recital, edit organ, before)
+
+  // One with too long a silence can't be kept, but its replay can.
+  if improvise(edit recital, edit organ, moves) > 6000 { _ = replay(edit recital, edit organ) }
+  organ.toggle_width(ticked_later)
+  best = recital.page.to_keep() else panic("it can't be kept")
+  expect best.playing.refit == refit
+  expect best.playing.score == recital.page.logbook.percent_judged(:in_tune)
+  expect rehearse(best) == best.playing.score
+
+  // It's played on another day, on an organ that has been through something else.
+  var later = Recital(), other = Organ()
+  _ = improvise(edit later, edit other, moves.reversed())
+  other.fit(refit)
+  later.play_kept(edit other, KeptRoll { id: "a", name: "Mine", best })
+  while not later.has_roll_run_out() { _ = later.tick(edit other, []) }
+  expect findings(later) == findings(recital) and later.page.title == "Mine"
+}
+
+test "a replay that was stopped early is kept as the performance that it was repeating" {
+  var recital = Recital(), organ = Organ()
+  _ = perform(edit recital, edit organ, [Beat { keys: [28], ticks: 140 }])
+  first = recital.page.to_keep()
+  organ.toggle_width(:bass)
+  _ = replay(edit recital, edit organ, limit: 303, along: [9], along_at: 301)
+  expect recital.page.to_keep() == first and first?.playing.refit == Refit()
 }
