@@ -8,7 +8,7 @@ const coal_per_unit = 100
 // Each tick burns this fraction of the coal, so a shovelful is mostly gone in fifteen seconds.
 const burn_divisor = 800
 
-const ticks_to_shovel = 50
+pub const ticks_to_shovel = 50
 
 // The embers never go out, so a neglected organ is weak but can still be played.
 const ember_steam = 60
@@ -16,9 +16,11 @@ const ember_pressure = 800
 
 pub type Coal = Int where 0 <= it <= full_grate
 
-pub type Fire { pub readonly coal: Coal = 0, door_ticks: Size = 0 }
+type DoorTicks = Int where 0 <= it <= ticks_to_shovel
 
-pub fn Fire.new() -> Fire { Fire {} }
+pub type Fire { pub readonly coal: Coal, door_ticks: DoorTicks }
+
+pub fn Fire.new() -> Fire { Fire { coal: 0, door_ticks: 0 } }
 
 pub fn Fire.is_door_open(self) -> Bool { @door_ticks > 0 }
 

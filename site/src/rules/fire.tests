@@ -14,7 +14,7 @@ test "a shovelful makes no steam until the door shuts, and then burns away" {
 }
 
 test "each tick burns an eight-hundredth of the coal, rounded up" {
-  var fire = Fire { coal: 36_000 }
+  var fire = Fire { coal: 36_000, door_ticks: 0 }
   expect fire.burn(900) == 360 and fire.coal == 35_955
   expect fire.burn(799) == 359 + 60 and fire.coal == 35_910
 }

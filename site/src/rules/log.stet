@@ -14,7 +14,7 @@ const shortest_chord_ticks = 8
 const chords_reported = 5
 
 // The log's clock stops this far into a silence.
-const longest_rest_ticks = 2 * ticks_per_second
+pub const longest_rest_ticks = 2 * ticks_per_second
 
 // The totals cover the whole performance, but single notes are kept for only this long.
 pub const kept_ticks = 90 * ticks_per_second

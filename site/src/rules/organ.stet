@@ -10,7 +10,9 @@ import ./whistle { Voice, Whistle }
 
 const starting_pressure = 850
 const starting_warmth = 8500
-const ticks_to_drain = 120
+pub const ticks_to_drain = 120
+
+pub type DrainTicks = Int where 0 <= it <= ticks_to_drain
 
 pub type Organ {
   pub readonly boiler: Boiler,
@@ -18,7 +20,7 @@ pub type Organ {
   pub readonly whistles: List<Whistle>,
   pub readonly refit: Refit = Refit(),
   pub readonly water_shed: Units = 0,
-  drain_ticks: Size = 0,
+  drain_ticks: DrainTicks = 0,
 }
   claim @whistles.size == note_count
   // All that has condensed is lying in a whistle, or has been spat or drained out of one.
@@ -30,7 +32,7 @@ pub type Organ {
   claim every method except [toggle_width, fit] { @refit == old @refit }
 
 // How the organ stood at one moment. It leaves out the books and the pipes, which never go back.
-pub data Condition { charge: Charge, fire: Fire, whistles: List<Whistle>, drain_ticks: Size }
+pub data Condition { charge: Charge, fire: Fire, whistles: List<Whistle>, drain_ticks: DrainTicks }
   where whistles.size == note_count
 
 // What happened in one tick. `supply` is the pressure that was offered to the pipes, and

@@ -295,6 +295,7 @@ test "a replay that's played along with is a performance like any other" (
 
   recital.finish()
   last_time = findings(recital)
+  expect recital.page.to_keep() is some(kept) and kept.is_repeatable()
   _ = replay(edit recital, edit organ)
   expect findings(recital) == last_time
 }
@@ -309,6 +310,7 @@ test "a silence is heard for two seconds at most, and the organ goes through all
 
   at_the_end = organ.condition()
   recital.finish()
+  expect recital.page.to_keep() is some(kept) and kept.is_repeatable()
   heard = replay(edit recital, edit organ, limit: 302 + min(silence, 200))
   rest: Heard = List.filled(min(silence, 200), [])
   expect heard[300..] == [[12]] + rest + [[12]]
@@ -355,7 +357,7 @@ test "a page is kept with the pipes that it was played on, and gives its score a
   best = recital.page.to_keep() else panic("it can't be kept")
   expect best.playing.refit == refit
   expect best.playing.score == recital.page.logbook.percent_judged(:in_tune)
-  expect rehearse(best) == best.playing.score
+  expect rehearse(best) == best.playing.score and best.is_repeatable()
 
   // It's played on another day, on an organ that has been through something else.
   var later = Recital(), other = Organ()
