@@ -1,4 +1,5 @@
 // The fire under the boiler. It burns down by itself, and is built up a shovel at a time.
+import json { Json }
 import ./units { Pressure, Units }
 
 const shovelful = 12_000
@@ -19,6 +20,7 @@ pub type Coal = Int where 0 <= it <= full_grate
 type DoorTicks = Int where 0 <= it <= ticks_to_shovel
 
 pub type Fire { pub readonly coal: Coal, door_ticks: DoorTicks }
+pub Fire is Json
 
 pub fn Fire.new() -> Fire { Fire { coal: 0, door_ticks: 0 } }
 

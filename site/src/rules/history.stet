@@ -1,12 +1,15 @@
 // All that it takes, besides the notes, to put the organ through a performance again.
+import json { Json }
 import ./organ { Chore, Condition }
 
 // The log's clock stops in a long silence, but the organ doesn't. Those ticks go unheard in a
 // replay.
 pub type Event = chore(Chore) | unheard(ticks: Size)
+pub Event is Json
 
 // It came just before the log's tick `at`, and after the entries that are listed before it.
 pub data Entry { at: Int, event: Event }
+pub Entry is Json
 
 // `start` is how the organ stood as the first note began.
 pub data History { start: Condition, entries: List<Entry> = [] }

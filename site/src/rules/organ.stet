@@ -1,4 +1,5 @@
 // The whole instrument, which moves a tick at a time.
+import json { Json }
 import ./boiler { Boiler, Charge, keeps_books, pressure_of }
 import ./fire { Fire }
 import ./flow { Flow, share }
@@ -34,12 +35,14 @@ pub type Organ {
 // How the organ stood at one moment. It leaves out the books and the pipes, which never go back.
 pub data Condition { charge: Charge, fire: Fire, whistles: List<Whistle>, drain_ticks: DrainTicks }
   where whistles.size == note_count
+pub Condition is Json { charge as "steam_in_boiler" }
 
 // What happened in one tick. `supply` is the pressure that was offered to the pipes, and
 // `blown_off` is the steam that the safety valve let go.
 pub data Tick { supply: Pressure, flow: Flow, voices: List<Voice>, blown_off: Units }
 
 pub type Chore = stoke | drain
+pub Chore is Json
 
 pub fn Organ.new() -> Organ {
   Organ {

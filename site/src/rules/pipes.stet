@@ -4,6 +4,7 @@
 //                |          |          |          |
 //     boiler ----+----------+----------+----------'
 //           main   midship      aft
+import json { Json }
 import ./notes { Note }
 import ./units { Units }
 
@@ -18,6 +19,8 @@ pub table Pipe | label: Str      | first: Int | end: Int | resistance: Int {
   alto         | "Alto branch"   | 16         | 24       | 130
   treble       | "Treble branch" | 24         | 32       | 260
 }
+
+pub Pipe is Json
 
 pub const pipe_count = 7
 
@@ -48,6 +51,12 @@ pub type Refit { pub readonly wide: List<Pipe> = [] }
   claim @wide.size < 2 or @wide[0] != @wide[1]
 
 pub fn Refit.new() -> Refit { Refit {} }
+
+// It's none if there are too many pipes, or one is listed twice.
+pub fn Refit.of(take wide: List<Pipe>) -> Refit? {
+  if wide.size > most_wide_pipes or (wide.size == 2 and wide[0] == wide[1]) { return none }
+  Refit { wide }
+}
 
 pub fn Refit.can_toggle(self, pipe: Pipe) -> Bool {
   @wide.has(pipe) or @wide.size < most_wide_pipes

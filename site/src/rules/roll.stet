@@ -24,6 +24,21 @@ pub fn Roll.of_holes(take holes: List<Hole>) -> Roll {
   Roll { holes, ticks }
 }
 
+// Makes one hole of any that touch or overlap, and puts them in order of their starts.
+pub fn joined(holes: [Hole]) -> List<Hole> {
+  var whole = List<Hole>(), latest = Map<Note, Size>()
+  for hole in holes.sorted_by(hole => (hole.start, hole.note)) {
+    if latest.get(hole.note) is some(index) and hole.start <= whole[index].end {
+      whole[index].end = max(whole[index].end, hole.end)
+    } else {
+      latest[hole.note] = whole.size
+      whole.push(hole)
+    }
+  }
+
+  whole
+}
+
 pub fn Roll.open_at(self, tick: Int) -> List<Note> {
   claim every note: Note { result.has(note) == @is_punched(note, tick) }
 

@@ -1,4 +1,5 @@
 // One whistle: how it warms, cools and collects water, and how that makes it sound.
+import json { Json }
 import ./notes { Note, minimum_pressure }
 import ./units { Pressure, Units, top_pressure }
 
@@ -30,6 +31,7 @@ pub data Tone { pressure: Pressure, chill_cents: Size, sag_cents: Size, sputter:
 pub type Voice = shut | choked(Pressure) | speaking(Tone)
 
 pub data Whistle { warmth: Warmth, water: Water }
+pub Whistle is Json
 
 pub fn Tone.cents_flat(self) -> Int { @chill_cents + @sag_cents }
 
