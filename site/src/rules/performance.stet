@@ -14,8 +14,14 @@ pub data Performance { roll: Roll, playing: Playing }
 
 pub type RollId = Text
 
-// A roll in the player's rack, with its best playing.
-pub data KeptRoll { id: RollId, name: Text, best: Performance }
+// A roll in the player's rack, with its best playing. `added` is higher for later rolls.
+pub data KeptRoll { id: RollId, name: Text, added: u32 = 0, best: Performance }
+
+// The roll as it would be with this playing of its notes, if that's better than its best.
+pub fn KeptRoll.bettered_by(self, playing: Playing) -> KeptRoll? {
+  if playing.score <= @best.playing.score { return none }
+  KeptRoll { ..self, best: Performance { roll: @best.roll, playing } }
+}
 
 // Whether a page of the log could have left this, with its holes in order of their starts. That
 // also limits the work of playing it.

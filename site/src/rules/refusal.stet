@@ -6,6 +6,7 @@ pub table Refusal | sentence: Str {
   rolls_name | "Another roll in your rack has that name."
   tunes_name | "One of the boat's own tunes has that name."
   full_rack | "Your rack is full, so remove one of its 20 rolls first."
+  not_saved | "This browser wouldn't save the change, so your rack is as it was."
   not_a_roll    | "That file isn't a whole roll."
   no_notes      | "That roll has no notes."
   beyond_organ  | "That roll goes beyond what the organ can do."
