@@ -4,6 +4,7 @@ import ./controls { Controls, Ledger }
 import ./guide { Guide }
 import ./keyboard { Keyboard }
 import ./orders
+import ./rack/my_rolls { MyRolls }
 import ./report/report { Report }
 import ./rules/advice { advise }
 import ./rules/units { psi }
@@ -43,6 +44,7 @@ view Page() {
     match session.overlay {
       some(:log) => <Report/>
       some(:guide) => <Guide/>
+      some(:rack) => <MyRolls/>
       none => {}
     }
   </main>

@@ -1,4 +1,4 @@
-import test_tabs { BrowserTab, css, wait }
+import test_tabs { BrowserTab, becomes_true, css, open_blank_tab, wait }
 import ./audio/synth { Cue }
 import ./audio/web_audio { Speakers }
 
@@ -26,3 +26,73 @@ pub fn hold_for(tab: BrowserTab, keys: Str, time: Duration) {
   wait(time)
   for key in keys.words() { tab.key_up(key) }
 }
+
+pub const triad = "z c b"
+pub const c5 = "q"
+
+// Frames are slow to simulate, and at five a second each is just twenty ticks.
+pub fn fresh_page(browser: Str = "tab") -> BrowserTab {
+  tab = open_blank_tab(browser: browser)
+  tab.set_frame_rate(5)
+  tab.visit("/")
+  tab
+}
+
+pub fn hear_out(tab: BrowserTab) { expect becomes_true(2m, () => tab.count(css("dialog")) == 1) }
+
+pub fn replay(tab: BrowserTab) {
+  tab.click("Play these notes again")
+  hear_out(tab)
+}
+
+pub fn tuning(tab: BrowserTab) -> Text { tab.texts(css(".tuning h3")).join("") }
+
+// The bottleneck, its shortfall and the total.
+pub fn blame(tab: BrowserTab) -> Text {
+  pipe = tab.texts(css(".blame b")).join("")
+  figures = tab.texts(css(".blame p")).join("").words().list().filter(word => word[0].is_digit())
+  "{pipe}: {figures.reversed().join(" of ")}"
+}
+
+// Keeps the page of the log that's open.
+pub fn keep_as(tab: BrowserTab, name: Str) {
+  tab.click("Keep this roll")
+  tab.type("Name", name)
+  tab.click("Keep")
+}
+
+// Plays the triad and keeps it, and leaves the log open.
+pub fn keep_triad(tab: BrowserTab, name: Str = "Triad") {
+  hold_for(tab, triad, 1s)
+  tab.press("shift+l")
+  keep_as(tab, name)
+}
+
+// The triad, 22 seconds of silence with a drain in it, and the triad again.
+pub fn keep_two_triads(tab: BrowserTab) {
+  hold_for(tab, triad, 1s)
+  wait(20s)
+  tab.click("Drain")
+  wait(2s)
+  keep_triad(tab, name: "Two triads")
+}
+
+pub fn open_rack(tab: BrowserTab) {
+  if tab.count(css(".rack")) == 1 { return }
+  if tab.count(css("dialog")) == 1 { tab.click("Close") }
+  tab.click("My rolls")
+}
+
+// Opens the rack, and gives each roll's name, best score and wide pipes.
+pub fn listed(tab: BrowserTab) -> List<Text> {
+  open_rack(tab)
+  tab.texts(css(".rack .fact")).chunks(3).map(facts => facts.join(" | "))
+}
+
+pub fn play_from_rack(tab: BrowserTab, name: Str) {
+  open_rack(tab)
+  tab.click("Play {name}")
+  hear_out(tab)
+}
+
+pub fn alerts(tab: BrowserTab) -> List<Text> { tab.texts(css("dialog [role=alert]")) }

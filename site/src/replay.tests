@@ -1,35 +1,11 @@
-import test_tabs { BrowserTab, becomes_true, css, open_blank_tab, wait }
+import test_tabs { BrowserTab, css, wait }
 import ./audio/web_audio { Speakers }
-import ./helpers { FakeSpeakers, gauge, hold_for, keys_down, numbers }
+import ./helpers {
+  FakeSpeakers, blame, c5, fresh_page, gauge, hear_out, hold_for, keys_down, numbers, replay, triad,
+  tuning,
+}
 
 with test_tabs, Speakers = FakeSpeakers {}
-
-const triad = "z c b"
-const c5 = "q"
-
-// Frames are slow to simulate, and at five a second each is just twenty ticks.
-fn fresh_page() -> BrowserTab {
-  tab = open_blank_tab()
-  tab.set_frame_rate(5)
-  tab.visit("/")
-  tab
-}
-
-fn hear_out(tab: BrowserTab) { expect becomes_true(2m, () => tab.count(css("dialog")) == 1) }
-
-fn replay(tab: BrowserTab) {
-  tab.click("Play these notes again")
-  hear_out(tab)
-}
-
-fn tuning(tab: BrowserTab) -> Text { tab.texts(css(".tuning h3")).join("") }
-
-// The bottleneck, its shortfall and the total.
-fn blame(tab: BrowserTab) -> Text {
-  pipe = tab.texts(css(".blame b")).join("")
-  figures = tab.texts(css(".blame p")).join("").words().list().filter(word => word[0].is_digit())
-  "{pipe}: {figures.reversed().join(" of ")}"
-}
 
 test "the time that's spent reading the log isn't put down to the pipes" {
   set_time_limit(120s)

@@ -1,5 +1,6 @@
 .rolls { display: flex; flex: 1 1 22rem; align-items: center; gap: 8px; min-width: 0; min-height: 44px; }
 .title { color: var(--brass); font: italic 1rem var(--font-heading); white-space: nowrap; }
+.title:not(.invitation) { max-width: 40%; overflow: hidden; text-overflow: ellipsis; }
 button { border: 1px solid #8a6430; background: #1d0f0b; color: var(--cream); white-space: nowrap; }
 button:hover { background: #4a2a16; }
 

@@ -1,8 +1,11 @@
 // The state of the page, and the clock that drives it.
+import page
+import ./rack/saved
 import ./rules/hands { Finger, Hands }
 import ./rules/notes { Note }
 import ./rules/organ { Organ, Tick }
-import ./rules/pipes { Pipe }
+import ./rules/performance { KeptRoll }
+import ./rules/pipes { Pipe, Refit }
 import ./rules/recital { Recital }
 import ./rules/tunes { Tune }
 import ./rules/units { ticks_per_second }
@@ -17,7 +20,7 @@ pub var latest = first_tick()
 var hands = Hands()
 pub var recital = Recital()
 
-pub type Overlay = log | guide
+pub type Overlay = log | guide | rack
 pub var overlay: Overlay? = none
 
 fn first_tick() -> Tick {
@@ -35,12 +38,24 @@ pub fn stoke() { @recital.attend(edit @organ, :stoke) }
 pub fn drain() { @recital.attend(edit @organ, :drain) }
 
 pub fn toggle_width(pipe: Pipe) { @organ.toggle_width(pipe) }
+pub fn fit(refit: Refit) { @organ.fit(refit) }
 
 pub fn play_tune(tune: Tune) { @recital.play_tune(tune) }
 
 pub fn play_again() {
   close_overlay()
   @recital.play_again(edit @organ)
+}
+
+pub fn play_kept(kept: KeptRoll) {
+  close_overlay()
+  @recital.play_kept(edit @organ, kept)
+}
+
+// Puts the log's page in the rack, and returns the name that it's listed under.
+pub fn keep_page(typed: Str) -> Text {
+  best = @recital.page.to_keep() else panic("the log offered to keep a page that overran")
+  saved.add(page.uuid(), typed, best).name
 }
 
 // A roll that's stopped before its first note leaves nothing new to read.
@@ -51,6 +66,11 @@ pub fn stop_roll() {
 pub fn open_log() {
   @recital.finish()
   show(:log)
+}
+
+pub fn open_rack() {
+  @recital.finish()
+  show(:rack)
 }
 
 // Any note that's held is let go, since the keyboard can't be reached behind a dialog.

@@ -1,7 +1,7 @@
 .report { width: min(64rem, 100vw - 16px); max-width: none; max-height: calc(100dvh - 16px); padding: 18px 24px; }
 header { display: flex; align-items: start; justify-content: space-between; gap: 12px; }
 hgroup p { margin: 0; color: #bfa67c; font: italic 0.95rem var(--font-heading); }
-h2 { margin: 0; color: var(--cream); font-size: 1.6rem; }
+h2 { margin: 0; color: var(--cream); font-size: 1.6rem; overflow-wrap: anywhere; }
 
 .findings, .tables { display: grid; grid-template-columns: repeat(auto-fit, minmax(min(100%, 24rem), 1fr)); gap: 12px 28px; }
 .tables { margin-top: 10px; }
@@ -11,9 +11,12 @@ h2 { margin: 0; color: var(--cream); font-size: 1.6rem; }
 .blame b { color: var(--sagging); }
 .tuning b { color: var(--in-tune); }
 
-footer { display: flex; flex-wrap: wrap; align-items: center; justify-content: space-between; gap: 8px 20px; }
-.spare { margin: 0; color: #d9c7a3; font-size: 0.9rem; }
+footer { display: flex; flex-wrap: wrap; align-items: center; justify-content: flex-end; gap: 8px 12px; }
+.spare { flex: 1 1 20rem; margin: 0; color: #d9c7a3; font-size: 0.9rem; }
+.keeping { order: 1; flex-basis: 100%; margin: 0; color: var(--brass); text-align: end; overflow-wrap: anywhere; }
 
 @media (max-width: 640px) {
   .report { padding: 14px; }
+  footer button { flex: 1 1 auto; }
+  .keeping { order: 0; text-align: start; }
 }

@@ -1,8 +1,10 @@
 // The engineer's log, which the player reads after a performance.
 import icons { Icon }
 import widgets/dialog { Dialog }
+import ../rack/naming { Naming }
 import ../rules/log { Logbook, Overrun, kept_ticks, longest_repeated_silence }
 import ../rules/pipes { Refit, most_wide_pipes }
+import ../rules/refusal { Refusal }
 import ../rules/units { ticks_per_second }
 import ../rules/verdict { Verdict }
 import ../session
@@ -17,13 +19,15 @@ table remedy(fault: Verdict?) -> Str {
   _                 => "Not a sour note. They'll have heard that in the next county."
 }
 
-fn why_not_compared(overrun: Overrun) -> Text {
-  cause = match overrun {
+fn excess(overrun: Overrun) -> Text {
+  match overrun {
     :too_long => "A performance of over {kept_ticks / ticks_per_second} seconds"
     :long_silence => "A silence of over {longest_repeated_silence / ticks_per_second} seconds"
   }
+}
 
-  "{cause} was too long for a comparison, so this replay didn't put the organ back."
+fn why_not_compared(overrun: Overrun) -> Text {
+  "{excess(overrun)} was too long for a comparison, so this replay didn't put the organ back."
 }
 
 fn spare_bore(refit: Refit) -> Text {
@@ -68,6 +72,7 @@ pub view Report() {
       </div>
       <footer>
         <p class="spare">{spare_bore(session.organ.refit)}</p>
+        <Keep obstacle={@page.why_not_kept()}/>
         <button class="primary" on.click={session.play_again()}>
           <Icon name={icons.rotate_ccw}/>
           if @page.is_cut_short() { "Play all the notes again" } else { "Play these notes again" }
@@ -75,6 +80,42 @@ pub view Report() {
       </footer>
     }
   </Dialog>
+}
+
+view Keep(obstacle: Overrun?) {
+  var is_naming = false
+  var refusal: Refusal? = none
+  var kept_as: Text? = none
+
+  fn keep(typed: Str) {
+    @kept_as = session.keep_page(typed) catch why {
+      @refusal = why
+      return
+    }
+
+    @is_naming = false
+  }
+
+  <p class="keeping" role="status">
+    if obstacle is some(overrun) {
+      "{excess(overrun)} was too long for this roll to be kept."
+    } else if @kept_as is some(name) {
+      "It's in My rolls, as “{name}”."
+    }
+  </p>
+  <button disabled={obstacle is not none} on.click={(@is_naming, @refusal) = (true, none)}>
+    <Icon name={icons.scroll}/>
+    "Keep this roll"
+  </button>
+  if @is_naming {
+    <Naming
+      title="Name this roll"
+      accept="Keep"
+      refusal={@refusal}
+      on.name={keep(value)}
+      on.close={@is_naming = false}
+    />
+  }
 }
 
 view Blame(log: Logbook) {

@@ -35,6 +35,7 @@ pub type Organ {
 // How the organ stood at one moment. It leaves out the books and the pipes, which never go back.
 pub data Condition { charge: Charge, fire: Fire, whistles: List<Whistle>, drain_ticks: DrainTicks }
   where whistles.size == note_count
+
 pub Condition is Json { charge as "steam_in_boiler" }
 
 // What happened in one tick. `supply` is the pressure that was offered to the pipes, and

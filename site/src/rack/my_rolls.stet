@@ -1,0 +1,89 @@
+// The rack, where the player finds the rolls that she has kept.
+import fields
+import icons { Icon }
+import storage
+import extra/data_table { Table, actions_column, column }
+import widgets/dialog { Dialog }
+import ../rules/performance { KeptRoll }
+import ../rules/pipes { Pipe, Refit }
+import ../rules/rack { most_rolls }
+import ../session
+import ./saved
+
+data RollRow { id: Text, name: Text, best: Text, wide: Text }
+RollRow is fields.Fields
+
+fn wide_pipes(refit: Refit) -> Text {
+  labels = Pipe.all.filter(pipe => refit.wide.has(pipe)).map(pipe => pipe.label)
+  if labels.is_empty() { "No wide pipes" } else { labels.join(" and ") }
+}
+
+fn row_of(roll: KeptRoll) -> RollRow {
+  playing = roll.best.playing
+  RollRow {
+    id: roll.id,
+    name: roll.name,
+    best: "{playing.score}%",
+    wide: wide_pipes(playing.refit),
+  }
+}
+
+pub view MyRolls() {
+  var rack = saved.load()
+  live other_tabs = storage.watch(saved.key_prefix, on.outside_change: @rack = saved.load())
+  live columns = [
+    column("name", "Roll", sortable: false, cell_class: "wrap"),
+    column("best", "Best", sortable: false, numeric: true),
+    column("wide", "Wide pipes", sortable: false, cell_class: "wrap"),
+    column("buttons", "", sortable: false, has_data: false),
+  ]
+  live table = data_table.table(@rack.rolls.map(row_of), row => row.id, @columns)
+
+  <Dialog class="rack" aria-label="Your rack of rolls" on.close={session.close_overlay()}>
+    <header>
+      <hgroup>
+        <p>"{@rack.rolls.size} of {most_rolls} in your rack"</p>
+        <h2>"My rolls"</h2>
+      </hgroup>
+      <button class="ghost icon" aria-label="Close" on.click={session.close_overlay()}>
+        <Icon name={icons.x}/>
+      </button>
+    </header>
+    if @rack.rolls.is_empty() {
+      <p class="hint">
+        "Your rack is empty. Play something, read the log and press “Keep this roll”."
+      </p>
+    } else {
+      <Table table={@table} label="Your rolls" class="kept">
+        view cell(row, field) {
+          if field != "buttons" {
+            <span class="fact">"{@table.cell_text(row, field)}"</span>
+          } else if @rack.rolls.first_where(roll => roll.id == row.id) is some(roll) {
+            <Buttons roll={roll}/>
+          }
+        }
+      </Table>
+    }
+    <footer>
+      <p class="fitted" role="status">
+        "On the organ now: " <b>{wide_pipes(session.organ.refit)}</b>
+      </p>
+    </footer>
+  </Dialog>
+}
+
+view Buttons(roll: KeptRoll) {
+  <div class="buttons">
+    <button aria-label="Play {roll.name}" on.click={session.play_kept(roll)}>
+      <Icon name={icons.play}/>
+      "Play"
+    </button>
+    <button
+      class="ghost"
+      aria-label="Fit its pipes: {roll.name}"
+      on.click={session.fit(roll.best.playing.refit)}
+    >
+      "Fit its pipes"
+    </button>
+  </div>
+}
