@@ -55,7 +55,9 @@ pub fn play_kept(kept: KeptRoll) {
 // Puts the log's page in the rack, and returns the name that it's listed under.
 pub fn keep_page(typed: Str) -> Text {
   best = @recital.page.to_keep() else panic("the log offered to keep a page that overran")
-  saved.add(page.uuid(), typed, best).name
+  kept = saved.add(page.uuid(), typed, best)
+  @recital.note_kept(kept.id)
+  kept.name
 }
 
 // A roll that's stopped before its first note leaves nothing new to read.
@@ -64,13 +66,22 @@ pub fn stop_roll() {
 }
 
 pub fn open_log() {
-  @recital.finish()
+  finish_page()
   show(:log)
 }
 
 pub fn open_rack() {
-  @recital.finish()
+  finish_page()
   show(:rack)
+}
+
+// A playing is judged once, as its page ends, since until then a note could still be added.
+fn finish_page() {
+  ids = if @recital.is_page_finished { [] } else { @recital.page.rolls_heard() }
+  @recital.finish()
+  for id in ids {
+    if saved.judge(id, @recital.page.playing()) is some(judged) { @recital.note_judged(judged) }
+  }
 }
 
 // Any note that's held is let go, since the keyboard can't be reached behind a dialog.

@@ -22,7 +22,8 @@ test "a roll is kept with the pipes that it was played on, and plays the same af
   wait(40s)
   play_from_rack(tab, "Triad")
   expect tab.texts(css("dialog h2")) == ["Triad"]
-  expect tuning(tab).starts_with("66% in tune") and blame(tab) == "Bass branch: 1,327 of 1,582"
+  expect (tuning(tab), blame(tab)) == ("66% in tune (best 66%)", "Bass branch: 1,327 of 1,582")
+  expect not tab.has_text(css("dialog"), "A new best")
 }
 
 test "a name that can't be used is refused with the reason, and she can try another" {

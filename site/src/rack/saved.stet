@@ -4,7 +4,7 @@ import crc { crc32 }
 import json { Json, RawJson }
 import page
 import ../rules/editions { Edition, as_kept, listed, superseded }
-import ../rules/performance { KeptRoll, Performance, Playing, RollId }
+import ../rules/performance { Judged, KeptRoll, Performance, Playing, RollId }
 import ../rules/rack { Rack }
 import ../rules/refusal { Refusal }
 import ../rules/roll_file { RollFile }
@@ -41,10 +41,6 @@ pub fn add(id: RollId, typed: Str, best: Performance) -> KeptRoll {
   write(as_kept(id), roll)
   roll
 }
-
-// What came of playing a roll's notes. `best` is its score before that.
-pub data Judged { id: RollId, name: Text, best: Int, outcome: Outcome }
-pub type Outcome = no_better | new_best | not_saved
 
 // Saves the playing if it beats the roll's best. It's none if the roll has gone.
 pub fn judge(id: RollId, playing: Playing) -> Judged? {

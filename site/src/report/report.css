@@ -8,6 +8,7 @@ h2 { margin: 0; color: var(--cream); font-size: 1.6rem; overflow-wrap: anywhere;
 .findings h3 { margin: 0; font-size: 1.35rem; font-weight: 400; }
 .findings p { margin: 2px 0 0; color: #d9c7a3; }
 .findings .overrun { font-style: italic; }
+.findings .new-best { color: var(--cream); font-size: 1.1rem; overflow-wrap: anywhere; }
 .blame b { color: var(--sagging); }
 .tuning b { color: var(--in-tune); }
 

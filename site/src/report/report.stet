@@ -4,6 +4,7 @@ import widgets/dialog { Dialog }
 import ../rack/naming { Naming }
 import ../rules/log { Logbook, Overrun, kept_ticks, longest_repeated_silence }
 import ../rules/pipes { Refit, most_wide_pipes }
+import ../rules/recital { LogPage }
 import ../rules/refusal { Refusal }
 import ../rules/units { ticks_per_second }
 import ../rules/verdict { Verdict }
@@ -59,11 +60,7 @@ pub view Report() {
     } else {
       <div class="findings">
         <Blame log={@page.logbook}/>
-        <Tuning
-          log={@page.logbook}
-          score_to_beat={@page.score_to_beat()}
-          overrun={@page.replayed_overrun()}
-        />
+        <Tuning page={@page}/>
       </div>
       <Chart log={@page.logbook}/>
       <div class="tables">
@@ -133,14 +130,27 @@ view Blame(log: Logbook) {
   </section>
 }
 
-view Tuning(log: Logbook, score_to_beat: Int?, overrun: Overrun?) {
+view Tuning(page: LogPage) {
   <section class="tuning">
     <h3>
-      <b>"{log.percent_judged(:in_tune)}%"</b>
+      <b>"{page.logbook.percent_judged(:in_tune)}%"</b>
       " in tune"
-      if score_to_beat is some(score) { <small>" ({score}% last time)"</small> }
+      if page.best_to_beat() is some(best) {
+        <small>" (best {best}%)"</small>
+      } else if page.score_to_beat() is some(score) {
+        <small>" ({score}% last time)"</small>
+      }
     </h3>
-    <p>{remedy(log.worst_fault())}</p>
-    if overrun is some(cause) { <p class="overrun">{why_not_compared(cause)}</p> }
+    for judged in page.judged key judged.id {
+      match judged.outcome {
+        :no_better => {}
+        :new_best => <p class="new-best"><b>"A new best"</b> " for “{judged.name}”."</p>
+        :not_saved => <p class="new-best" role="alert">
+          "That beat the best for “{judged.name}”, but this browser wouldn't save it."
+        </p>
+      }
+    }
+    <p>{remedy(page.logbook.worst_fault())}</p>
+    if page.replayed_overrun() is some(cause) { <p class="overrun">{why_not_compared(cause)}</p> }
   </section>
 }

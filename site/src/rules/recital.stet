@@ -4,7 +4,7 @@ import ./history { History }
 import ./log { Logbook, Overrun }
 import ./notes { Note }
 import ./organ { Chore, Organ, Tick }
-import ./performance { KeptRoll, Performance, Playing }
+import ./performance { Judged, KeptRoll, Performance, Playing, RollId }
 import ./pipes { Pipe, Refit }
 import ./roll { Roll, leader_ticks }
 import ./tunes { Tune }
@@ -15,7 +15,16 @@ const own_title = "Your own playing"
 // with last time only if the organ goes through all that it did then. If the page overran what's
 // kept, its replay has only the notes.
 pub type Origin = shelf | last_time(Playing) | overrun(Overrun)
-pub data Piece { title: Text, roll: Roll, origin: Origin }
+
+// `counts_for` is the kept rolls that a playing of it could better, and `racked_as` is the one that
+// it was taken from the rack as.
+pub data Piece {
+  title: Text,
+  roll: Roll,
+  origin: Origin,
+  counts_for: List<RollId> = [],
+  racked_as: RollId? = none,
+}
 
 // A replay is whole once its last note has been heard to the end. It's joined once the player has
 // opened a valve that the roll didn't.
@@ -27,6 +36,8 @@ pub data LogPage {
   history: History,
   refit: Refit,
   replay: Replay? = none,
+  kept_as: List<RollId> = [],
+  judged: List<Judged> = [],
 }
 
 fn LogPage.new(piece: Piece?, organ: Organ) -> LogPage {
@@ -51,22 +62,38 @@ pub fn LogPage.score_to_beat(self) -> Int? {
   if replay.is_whole and not replay.is_joined { last_time.score } else { none }
 }
 
+// A roll from the rack is compared with its best, which another tab may have raised since it began.
+pub fn LogPage.best_to_beat(self) -> Int? {
+  at_start = try @score_to_beat()
+  id = try @replay?.piece.racked_as
+  @judged.first_where(judged => judged.id == id)?.best else at_start
+}
+
+// The kept rolls whose notes were heard to the end on this page, with none added.
+pub fn LogPage.rolls_heard(self) -> List<RollId> {
+  if @score_to_beat() is not none and @replay is some(replay) {
+    replay.piece.counts_for
+  } else {
+    []
+  }
+}
+
 // If this is the page of a replay that didn't put the organ back, says why it didn't.
 pub fn LogPage.replayed_overrun(self) -> Overrun? {
   if @replay?.piece.origin is some(:overrun(overrun)) { overrun } else { none }
 }
 
 fn LogPage.to_piece(self) -> Piece {
-  if @replay is some(replay) and not replay.is_whole { return replay.piece }
-  origin: Origin = match @logbook.overrun() {
-    some(overrun) => :overrun(overrun)
-    none => :last_time(@playing())
+  if @replay is some(replay) and not replay.is_whole {
+    return Piece { ..replay.piece, counts_for: replay.piece.counts_for + @kept_as }
   }
 
-  Piece { title: @title, roll: @logbook.to_roll(), origin }
+  (title, roll) = (@title, @logbook.to_roll())
+  if @logbook.overrun() is some(overrun) { return Piece { title, roll, origin: :overrun(overrun) } }
+  Piece { title, roll, origin: :last_time(@playing()), counts_for: @rolls_heard() + @kept_as }
 }
 
-fn LogPage.playing(self) -> Playing {
+pub fn LogPage.playing(self) -> Playing {
   Playing {
     history: @history.before(@logbook.end_of_last_note()),
     refit: @refit,
@@ -118,7 +145,8 @@ pub fn Recital.play_again(edit self, edit organ: Organ) {
   // A replay that was stopped early is started over. Any other page is played from its own start,
   // with its own score to beat, unless it overran.
   claim @piece is some(piece) and match @page.replay {
-    some(replay) if not replay.is_whole => piece == replay.piece
+    some(replay) if not replay.is_whole => piece
+      == Piece { ..replay.piece, counts_for: replay.piece.counts_for + @page.kept_as }
     else => match piece.origin {
       :shelf => false
       :overrun(overrun) => @page.logbook.overrun() == overrun
@@ -143,8 +171,13 @@ pub fn Recital.play_kept(edit self, edit organ: Organ, kept: KeptRoll) {
     title: kept.name,
     roll: kept.best.roll,
     origin: :last_time(kept.best.playing),
+    counts_for: [kept.id],
+    racked_as: kept.id,
   })
 }
+
+pub fn Recital.note_kept(edit self, id: RollId) { @page.kept_as.push(id) }
+pub fn Recital.note_judged(edit self, judged: Judged) { @page.judged.push(judged) }
 
 // The score that a performance really gives on its own pipes, left alone. It's played on a spare
 // organ, by the same code as any replay.

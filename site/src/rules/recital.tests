@@ -376,3 +376,51 @@ test "a replay that was stopped early is kept as the performance that it was rep
   _ = replay(edit recital, edit organ, limit: 303, along: [9], along_at: 301)
   expect recital.page.to_keep() == first and first?.playing.refit == Refit()
 }
+
+// What's done next with the log's page. A stop comes before the last note has ended.
+type Sequel = keep | replay(is_stopped: Bool, adds_note: Bool) | play_afresh
+type Sequels = List<Sequel> where it.size <= 6
+
+test "a playing counts for a kept roll only if its notes were heard, and always does unless others came between" (
+  sequels: Sequels,
+) {
+  var recital = Recital(), organ = Organ()
+  var on_page = perform(edit recital, edit organ, [Beat { keys: [28], ticks: 140 }])
+  var kept = Map<RollId, Heard>()
+  for number, sequel in [Sequel.keep] + sequels {
+    match sequel {
+      :keep => {
+        recital.note_kept("{number}")
+        kept["{number}"] = on_page
+      }
+      :play_afresh =>
+        on_page = perform(edit recital, edit organ, [Beat { keys: [Note(10 + number)], ticks: 0 }])
+      :replay(is_stopped, adds_note) => {
+        limit = if is_stopped { 304 } else { 10_000 }
+        along: List<Note> = if adds_note { [Note(20 + number)] } else { [] }
+        heard = replay(edit recital, edit organ, limit: limit, along: along, along_at: 302)
+        expect recital.page.rolls_heard() == kept.keys().filter(id => kept[id] == heard)
+        if not is_stopped { on_page = heard }
+      }
+    }
+  }
+}
+
+test "a roll that only just fits can be bettered, though the page of its playing overruns" {
+  var recital = Recital(), organ = Organ()
+  for at in 0..9000 {
+    _ = recital.tick(edit organ, if at < 10 { [0, 4, 7] } else { [31] })
+  }
+
+  kept = KeptRoll { id: "a", name: "Long", best: recital.page.to_keep() else panic("too long") }
+  organ.toggle_width(:bass)
+  recital.play_kept(edit organ, kept)
+  while not recital.has_roll_run_out() { _ = recital.tick(edit organ, []) }
+  expect recital.page.why_not_kept() == :too_long and recital.page.rolls_heard() == ["a"]
+  best = Performance { roll: kept.best.roll, playing: recital.page.playing() }
+  expect best.is_repeatable() and rehearse(best) == best.playing.score
+
+  // That page has lost the first chord, so its replay isn't of the roll's notes.
+  _ = replay(edit recital, edit organ)
+  expect recital.page.rolls_heard() == []
+}
