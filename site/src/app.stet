@@ -1,4 +1,5 @@
 // The page: a picture of the organ, with the player's console under it.
+import widgets/dialog { ConfirmDialog }
 import ./audio/web_audio { Speakers, WebAudio }
 import ./controls { Controls, Ledger }
 import ./guide { Guide }
@@ -47,5 +48,6 @@ view Page() {
       some(:rack) => <MyRolls/>
       none => {}
     }
+    <ConfirmDialog/>
   </main>
 }

@@ -4,6 +4,8 @@ hgroup p { margin: 0; color: #bfa67c; font: italic 0.95rem var(--font-heading); 
 h2 { margin: 0; color: var(--cream); font-size: 1.6rem; }
 
 .hint { color: #d9c7a3; }
+.unreadable { display: flex; flex-wrap: wrap; align-items: center; justify-content: space-between; gap: 0 12px; }
+.unreadable p { margin: 0; }
 .fact { overflow-wrap: anywhere; }
 .buttons { display: flex; justify-content: flex-end; gap: 4px; }
 

@@ -2,11 +2,12 @@
 import fields
 import icons { Icon }
 import storage
-import extra/data_table { Table, actions_column, column }
+import extra/data_table { Table, column }
 import widgets/dialog { Dialog }
-import ../rules/performance { KeptRoll }
+import ../rules/performance { KeptRoll, RollId }
 import ../rules/pipes { Pipe, Refit }
 import ../rules/rack { most_rolls }
+import ../rules/refusal { Refusal }
 import ../session
 import ./saved
 
@@ -30,6 +31,7 @@ fn row_of(roll: KeptRoll) -> RollRow {
 
 pub view MyRolls() {
   var rack = saved.load()
+  var refusal: Refusal? = none
   live other_tabs = storage.watch(saved.key_prefix, on.outside_change: @rack = saved.load())
   live columns = [
     column("name", "Roll", sortable: false, cell_class: "wrap"),
@@ -38,6 +40,27 @@ pub view MyRolls() {
     column("buttons", "", sortable: false, has_data: false),
   ]
   live table = data_table.table(@rack.rolls.map(row_of), row => row.id, @columns)
+
+  action remove(ids: List<RollId>, what: Text) {
+    skip if running
+
+    @refusal = none
+    detail = "This can't be undone."
+    if not await dialog.confirm(
+      "Remove {what}?",
+      detail: detail,
+      accept: "Remove",
+      is_destructive: true,
+    ) {
+      return
+    }
+
+    for id in ids {
+      saved.remove(id) catch why { @refusal = why }
+    }
+
+    @rack = saved.load()
+  }
 
   <Dialog class="rack" aria-label="Your rack of rolls" on.close={session.close_overlay()}>
     <header>
@@ -49,6 +72,16 @@ pub view MyRolls() {
         <Icon name={icons.x}/>
       </button>
     </header>
+    if @refusal is some(why) { <p class="alert danger" role="alert">{why.sentence}</p> }
+    if not @rack.unreadable.is_empty() {
+      lost = @rack.unreadable.size.with_noun("saved roll", "saved rolls")
+      <div class="unreadable">
+        <p class="danger" role="alert">"{lost} can't be read."</p>
+        <button class="ghost" on.click={remove(@rack.unreadable, "{lost} that can't be read")}>
+          "Remove what can't be read"
+        </button>
+      </div>
+    }
     if @rack.rolls.is_empty() {
       <p class="hint">
         "Your rack is empty. Play something, read the log and press “Keep this roll”."
@@ -59,7 +92,7 @@ pub view MyRolls() {
           if field != "buttons" {
             <span class="fact">"{@table.cell_text(row, field)}"</span>
           } else if @rack.rolls.first_where(roll => roll.id == row.id) is some(roll) {
-            <Buttons roll={roll}/>
+            <Buttons roll={roll} on.remove={remove([roll.id], "“{roll.name}”")}/>
           }
         }
       </Table>
@@ -72,7 +105,7 @@ pub view MyRolls() {
   </Dialog>
 }
 
-view Buttons(roll: KeptRoll) {
+view Buttons(roll: KeptRoll, on.remove) {
   <div class="buttons">
     <button aria-label="Play {roll.name}" on.click={session.play_kept(roll)}>
       <Icon name={icons.play}/>
@@ -85,5 +118,6 @@ view Buttons(roll: KeptRoll) {
     >
       "Fit its pipes"
     </button>
+    <button class="ghost" aria-label="Remove {roll.name}" on.click={on.remove()}>"Remove"</button>
   </div>
 }

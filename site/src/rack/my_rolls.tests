@@ -1,8 +1,8 @@
 import test_tabs { css, wait }
 import ../audio/web_audio { Speakers }
 import ../helpers {
-  FakeSpeakers, fresh_page, hold_for, keep_as, keep_triad, keys_down, listed, open_rack, triad,
-  tuning,
+  FakeSpeakers, alerts, hear_out, fresh_page, hold_for, keep_as, keep_triad, keys_down, listed,
+  open_rack, triad, tuning,
 }
 
 with test_tabs, Speakers = FakeSpeakers {}
@@ -50,4 +50,64 @@ test "a roll that's kept in one tab appears in the other's open rack" {
   expect listed(other) == []
   keep_triad(tab)
   expect listed(other) == ["Triad | 66% | No wide pipes"]
+}
+
+test "a roll is removed only once she has said so, and the keys stay shut off afterward" {
+  set_time_limit(120s)
+  tab = fresh_page()
+  keep_triad(tab)
+  keep_as(tab, "Spare")
+  open_rack(tab)
+  tab.click("Remove Triad")
+  expect tab.has_text(css("dialog.confirm"), "Remove “Triad”?")
+  tab.click("Cancel")
+  expect listed(tab).size == 2
+
+  for name in ["Triad", "Spare"] {
+    tab.click("Remove {name}")
+    tab.click("Remove")
+    expect not listed(tab).any(row => row.starts_with(name))
+
+    // The button that had the focus has gone.
+    for key in ["z", "up", "?"] { tab.press(key) }
+    wait(200ms)
+    expect tab.count(css(".rack")) == 1 and tab.count(css(".door.open")) == 0
+  }
+
+  tab.click("Close")
+  tab.click("Read the log")
+  expect tab.texts(css(".length")) == ["1.0 seconds"]
+  tab.reload()
+  expect listed(tab) == []
+}
+
+test "a roll that's removed in another tab plays to its end, and stays removed" {
+  set_time_limit(120s)
+  (tab, other) = (fresh_page(), fresh_page())
+  keep_triad(tab)
+  tab.click("Widen the Bass branch")
+  open_rack(tab)
+  open_rack(other)
+  tab.click("Play Triad")
+  wait(3400ms)
+  other.click("Remove Triad")
+  other.click("Remove")
+  hear_out(tab)
+  expect tuning(tab) == "100% in tune (best 66%)" and not tab.has_text(css("dialog"), "A new best")
+  expect listed(tab) == [] and listed(other) == []
+}
+
+test "a saved roll that can't be read is reported, and the organ and the other rolls still work" {
+  set_time_limit(120s)
+  tab = fresh_page()
+  tab.store(:unsent, "roll/spoiled/0", "\{ not a roll")
+  tab.reload()
+  keep_triad(tab)
+  expect tuning(tab) == "66% in tune" and listed(tab) == ["Triad | 66% | No wide pipes"]
+  expect alerts(tab) == ["1 saved roll can't be read."]
+  expect tab.stored(:unsent, "roll/spoiled/0") == "\{ not a roll"
+
+  tab.click("Remove what can't be read")
+  tab.click("Remove")
+  expect alerts(tab) == [] and listed(tab).size == 1
 }
