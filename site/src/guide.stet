@@ -39,6 +39,10 @@ pub view Guide() {
       " starved your chords, widen it, and hear them again. A replay puts the organ back as it was"
       " at your first note, but keeps the pipes as you've set them."
     </p>
+    <p>
+      "Keep a good performance from the log, and it waits in My rolls for you to better it another"
+      " day, or to download it for a friend."
+    </p>
     <shortcuts.Sheet commands={orders.commands}/>
     <footer>
       <button class="primary" on.click={session.close_overlay()}>"Back to the organ"</button>

@@ -13,6 +13,7 @@ test "the guide gives the organ's own limits, and the keys work again once it's 
   )
   expect tab.has_text(css(".verdicts"), "below 75 psi")
   expect tab.has_text(css("dialog"), "A replay puts the organ back as it was at your first note")
+  expect tab.has_text(css("dialog"), "Keep a good performance from the log")
   tab.click("Back to the organ")
   tab.key_down("z")
   wait(50ms)

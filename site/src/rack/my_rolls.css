@@ -9,7 +9,7 @@ h2 { margin: 0; color: var(--cream); font-size: 1.6rem; }
 .fact { overflow-wrap: anywhere; }
 .buttons { display: flex; justify-content: flex-end; gap: 4px; }
 
-footer { display: flex; flex-wrap: wrap; align-items: center; justify-content: space-between; gap: 8px 20px; }
+.toolbar { display: flex; flex-wrap: wrap; align-items: center; justify-content: space-between; gap: 8px 20px; margin-bottom: 10px; }
 .fitted { margin: 0; color: #d9c7a3; font-size: 0.9rem; }
 
 @media (max-width: 640px) {

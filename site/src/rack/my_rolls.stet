@@ -8,7 +8,9 @@ import ../rules/performance { KeptRoll, RollId }
 import ../rules/pipes { Pipe, Refit }
 import ../rules/rack { most_rolls }
 import ../rules/refusal { Refusal }
+import ../rules/roll_file
 import ../session
+import ./opener { Opener }
 import ./saved
 
 data RollRow { id: Text, name: Text, best: Text, wide: Text }
@@ -72,6 +74,12 @@ pub view MyRolls() {
         <Icon name={icons.x}/>
       </button>
     </header>
+    <div class="toolbar">
+      <Opener refusal={edit @refusal} on.added={@rack = saved.load()}/>
+      <p class="fitted" role="status">
+        "On the organ now: " <b>{wide_pipes(session.organ.refit)}</b>
+      </p>
+    </div>
     if @refusal is some(why) { <p class="alert danger" role="alert">{why.sentence}</p> }
     if not @rack.unreadable.is_empty() {
       lost = @rack.unreadable.size.with_noun("saved roll", "saved rolls")
@@ -84,7 +92,8 @@ pub view MyRolls() {
     }
     if @rack.rolls.is_empty() {
       <p class="hint">
-        "Your rack is empty. Play something, read the log and press “Keep this roll”."
+        "Your rack is empty. Play something, read the log and press “Keep this roll”, or open a"
+        " roll that a friend has sent you."
       </p>
     } else {
       <Table table={@table} label="Your rolls" class="kept">
@@ -97,12 +106,12 @@ pub view MyRolls() {
         }
       </Table>
     }
-    <footer>
-      <p class="fitted" role="status">
-        "On the organ now: " <b>{wide_pipes(session.organ.refit)}</b>
-      </p>
-    </footer>
   </Dialog>
+}
+
+fn download(roll: KeptRoll) {
+  text = roll_file.write(roll.name, roll.best)
+  Files.download(Files.from_bytes("{roll.name}.roll.json", "application/json", text))
 }
 
 view Buttons(roll: KeptRoll, on.remove) {
@@ -117,6 +126,9 @@ view Buttons(roll: KeptRoll, on.remove) {
       on.click={session.fit(roll.best.playing.refit)}
     >
       "Fit its pipes"
+    </button>
+    <button class="ghost" aria-label="Download {roll.name}" on.click={download(roll)}>
+      "Download"
     </button>
     <button class="ghost" aria-label="Remove {roll.name}" on.click={on.remove()}>"Remove"</button>
   </div>

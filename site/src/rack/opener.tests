@@ -1,0 +1,130 @@
+import test_tabs { BrowserTab, css, wait }
+import ../audio/web_audio { Speakers }
+import ../helpers {
+  FakeSpeakers, alerts, blame, fresh_page, keep_as, keep_triad, keep_two_triads, listed, numbers,
+  open_rack, play_from_rack, tuning,
+}
+
+with test_tabs, Speakers = FakeSpeakers {}
+
+fn downloaded(tab: BrowserTab, name: Str) -> Text {
+  open_rack(tab)
+  tab.click("Download {name}")
+  file = tab.downloads().last() else panic("nothing was downloaded")
+  expect file.name == "{name}.roll.json"
+  file.text()
+}
+
+fn open_file(tab: BrowserTab, contents: [u8]) {
+  open_rack(tab)
+  tab.add_file("sent.json", "application/json", contents)
+  tab.type(css("input[type=file]"), "sent.json")
+  wait(200ms)
+}
+
+fn edited(file: Str, from: Str, to: Str) -> Text {
+  expect file.contains(from)
+  file.replace(from, to)
+}
+
+test "a downloaded roll opens in another browser with its real score, and leaves the organ alone" {
+  set_time_limit(180s)
+  tab = fresh_page()
+  keep_two_triads(tab)
+  file = downloaded(tab, "Two triads")
+  tab.close()
+
+  friend = fresh_page(browser: "friend")
+  open_file(friend, file)
+  expect listed(friend) == ["Two triads | 58% | No wide pipes"]
+  expect numbers(friend, ".ledger b") == [425_000, 425_000, 0, 0]
+  friend.click("Close")
+  friend.click("Read the log")
+  expect friend.texts(css("dialog h2")) == ["A blank page"]
+  play_from_rack(friend, "Two triads")
+  expect tuning(friend) == "58% in tune (best 58%)"
+  expect blame(friend) == "Bass branch: 2,316 of 2,772"
+
+  open_file(friend, edited(file, `"score":58`, `"score":99`))
+  expect alerts(friend) == ["Another roll in your rack has that name."]
+  friend.type("Name", "Daisy Bell")
+  friend.click("Add")
+  expect alerts(friend) == ["One of the boat's own tunes has that name."]
+  expect friend.value("Name") == "Daisy Bell"
+  friend.type("Name", "Boast")
+  friend.click("Add")
+  expect listed(friend) == ["Boast | 58% | No wide pipes", "Two triads | 58% | No wide pipes"]
+}
+
+test "a file that can't be added is refused with the reason, and changes nothing" {
+  set_time_limit(180s)
+  tab = fresh_page()
+  keep_triad(tab)
+  file = edited(downloaded(tab, "Triad"), "Triad", "Sent")
+  picture: List<u8> = [0x89, 0x50, 0x4e, 0x47, 0x0d, 0x0a, 0x1a, 0x0a, 0xff]
+  not_whole = "That file isn't a whole roll."
+  beyond_organ = "That roll goes beyond what the organ can do."
+  open_file(tab, picture)
+  expect alerts(tab) == [not_whole]
+  for (contents, reason) in [
+    (edited(file, `"wide_pipes":[]`, `"wide_pipes":["main","bass","aft"]`), beyond_organ),
+    (Text(""), not_whole),
+    (edited(file, "425000", "505000"), beyond_organ),
+    (Text(file.first_bytes(file.size / 2)), not_whole),
+    (edited(file, "[0,0,100],[4,0,100],[7,0,100]", ""), "That roll has no notes."),
+    (
+      edited(file, "[7,0,100]", "[7,0,9001]"),
+      "That roll's notes, silences or chores go beyond a replay's limits.",
+    ),
+  ] {
+    open_file(tab, contents)
+    expect alerts(tab) == [reason]
+  }
+
+  tab.set_storage_full(true)
+  open_file(tab, file)
+  expect alerts(tab) == ["This browser wouldn't save the change, so your rack is as it was."]
+  expect listed(tab) == ["Triad | 66% | No wide pipes"]
+  tab.set_storage_full(false)
+  open_file(tab, file)
+  expect alerts(tab) == [] and listed(tab).size == 2
+}
+
+test "a file whose name can't be used asks for another, and adds nothing if she gives up" {
+  set_time_limit(120s)
+  tab = fresh_page()
+  keep_triad(tab)
+  file = downloaded(tab, "Triad")
+  for name in [Text(" "), "x".repeat(41), Text("at the river")] {
+    open_file(tab, edited(file, "Triad", name))
+    expect tab.is_visible("Give this roll another name")
+    tab.click("Cancel")
+    expect listed(tab).size == 1
+  }
+}
+
+test "a twenty-first roll is refused, whether it's kept or opened, until one is removed" {
+  set_time_limit(180s)
+  tab = fresh_page()
+  keep_triad(tab, name: "Roll 1")
+  for number in 2..=20 { keep_as(tab, "Roll {number}") }
+  full = "Your rack is full, so remove one of its 20 rolls first."
+  keep_as(tab, "One more")
+  expect alerts(tab) == [full]
+  tab.click("Cancel")
+  file = edited(downloaded(tab, "Roll 1"), "Roll 1", "Sent")
+  open_file(tab, file)
+  expect alerts(tab) == [full]
+  expect listed(tab) == List.filled_by(20, at => "Roll {20 - at} | 66% | No wide pipes")
+
+  tab.click("Remove Roll 7")
+  tab.click("Remove")
+  open_file(tab, file)
+  expect alerts(tab) == [] and listed(tab).size == 20 and listed(tab)[0].starts_with("Sent")
+  tab.click("Remove Roll 8")
+  tab.click("Remove")
+  tab.click("Close")
+  tab.click("Read the log")
+  keep_as(tab, "One more")
+  expect listed(tab).size == 20 and listed(tab)[0].starts_with("One more")
+}
