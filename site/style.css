@@ -23,7 +23,7 @@
 [data-verdict="choked"] { --verdict: var(--choked); }
 
 dialog { border: 1px solid #8a6430; --popover: var(--mahogany); --accent: #3d1f15; --muted: #3d1f15; }
-dialog h2, dialog h3 { font-family: var(--font-heading); }
+dialog h2, dialog h3 { font-family: var(--font-heading); overflow-wrap: anywhere; }
 
 body { background: var(--mahogany); }
 

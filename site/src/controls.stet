@@ -31,7 +31,9 @@ pub view Controls() {
     </div>
     <Rolls/>
     <div class="row end">
-      <button on.click={session.open_rack()}><Icon name={icons.scroll}/>"My rolls"</button>
+      <button class="my-rolls" on.click={session.open_rack()}>
+        <Icon name={icons.scroll}/>"My rolls"
+      </button>
       <button class="primary" aria-label="Read the log" on.click={session.open_log()}>
         <Icon name={icons.book_open}/>
         "Log"

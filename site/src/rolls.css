@@ -8,7 +8,7 @@ button:hover { background: #4a2a16; }
 .holes { stroke: #3a2412; stroke-width: 2; }
 .head { stroke: #c22f22; stroke-width: 2; vector-effect: non-scaling-stroke; }
 
-@media (max-width: 1120px) {
+@media (max-width: 1240px) {
   .invitation, button :global(svg) { display: none; }
 }
 

@@ -14,4 +14,7 @@ h2 { margin: 0; color: var(--cream); font-size: 1.6rem; }
 
 @media (max-width: 640px) {
   .rack { padding: 14px; }
+  .kept :global(td:last-child) { flex-basis: 100%; grid-column: 1 / -1; }
+  .buttons { justify-content: space-between; flex-wrap: wrap; gap: 2px; width: 100%; margin-top: 6px; }
+  .buttons button { padding-inline: 7px; font-size: 0.9rem; }
 }

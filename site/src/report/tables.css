@@ -7,3 +7,7 @@
 .units { min-width: 3.2em; font-variant-numeric: tabular-nums; }
 .worst { color: var(--sagging); font-weight: 700; }
 .worst i { background: var(--sagging); }
+
+@media (max-width: 640px) {
+  .pipes :global(:is(th, td)), .chords :global(:is(th, td)) { padding-inline: 5px; font-size: 0.9rem; }
+}

@@ -38,6 +38,14 @@ text { text-anchor: middle; paint-order: stroke; stroke-linejoin: round; }
 
 @keyframes flow { to { stroke-dashoffset: -18; } }
 
+/* A phone shows the scene at about a third of its size, so each name is one large word. */
+@media (max-width: 640px) {
+  .pipe text { font-size: 42px; stroke: #160f20; stroke-width: 8; transform: translateY(14px); }
+  .main text { text-anchor: start; transform: translate(-20px, 18px); }
+  .midship text, .aft text { transform: translate(44px, 18px); }
+  .kind { display: none; }
+}
+
 @media (prefers-reduced-motion: reduce) {
   .pipe .steam { animation: none; }
 }

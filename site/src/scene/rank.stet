@@ -74,6 +74,7 @@ view PipeRun(pipe: Pipe) {
   live strain = min(1.0, F64(session.organ.refit.loss(pipe, @load)) / reddest_loss)
   live path = places.path(pipe)
   live label = places.label_place(pipe)
+  live words = pipe.label.cut(' ')
 
   <g
     class="pipe {pipe.name}"
@@ -86,7 +87,9 @@ view PipeRun(pipe: Pipe) {
     <path class="shine" d={@path}/>
     if @load > 0 { <path class="steam" d={@path}/> }
     <text x={@label.x} y={@label.y}>
-      {pipe.label} if @bottleneck == pipe { " ▲" }
+      {@words.0}
+      if @words.1 is some(kind) { <tspan class="kind">" {kind}"</tspan> }
+      if @bottleneck == pipe { " ▲" }
     </text>
   </g>
 }

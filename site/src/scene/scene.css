@@ -10,3 +10,8 @@
 }
 
 .scene > :global(svg) { position: absolute; inset: 0; width: 100%; height: 100%; max-width: none; overflow: visible; }
+
+/* The pipes' names are larger on a phone, and need more of the deck. */
+@media (max-width: 640px) {
+  .scene { bottom: 8px; }
+}
