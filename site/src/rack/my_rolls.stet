@@ -57,10 +57,7 @@ pub view MyRolls() {
       return
     }
 
-    for id in ids {
-      saved.remove(id) catch why { @refusal = why }
-    }
-
+    saved.remove(ids) catch why { @refusal = why }
     @rack = saved.load()
   }
 

@@ -18,14 +18,10 @@ data Saved { added: u32, checksum: u32, roll: RawJson }
 Saved is Json { is_saved = true }
 
 pub fn load() -> Rack {
-  saved = saved_editions()
   var rack = Rack { rolls: [], unreadable: [] }
-  for first in saved.filter(edition => edition.number == 0) {
-    if find(saved, first.id) is some(roll) {
-      rack.rolls.push(roll)
-    } else {
-      rack.unreadable.push(first.id)
-    }
+  for id, saved in saved_editions() {
+    edition = listed(saved) else continue
+    if read(id, edition) is some(roll) { rack.rolls.push(roll) } else { rack.unreadable.push(id) }
   }
 
   rack.rolls.sort_by(roll => -Int(roll.added))
@@ -38,40 +34,45 @@ pub fn add(id: RollId, typed: Str, best: Performance) -> KeptRoll {
   name = rack.admit(typed)
   latest = rack.rolls.first()?.added else 0
   roll = KeptRoll { id, name, added: latest.checked_add(1) else latest, best }
-  write(as_kept(id), roll)
+  write(roll, as_kept)
   roll
 }
 
 // Saves the playing if it beats the roll's best. It's none if the roll has gone.
 pub fn judge(id: RollId, playing: Playing) -> Judged? {
-  saved = saved_editions()
-  roll = try find(saved, id)
+  all = saved_editions()
+  saved = try all.get(id)
+  roll = try read(id, try listed(saved))
   judged = Judged { id, name: roll.name, best: roll.best.playing.score, outcome: :no_better }
   bettered = roll.bettered_by(playing) else return judged
-  best = Edition { id, number: playing.score }
-  write(best, bettered) catch _ { return Judged { ..judged, outcome: :not_saved } }
-  for edition in superseded(saved, best) { _ = erase(edition) }
+  write(bettered, playing.score) catch _ { return Judged { ..judged, outcome: :not_saved } }
+  for edition in superseded(saved, playing.score) { _ = erase(id, edition) }
   Judged { ..judged, outcome: :new_best }
 }
 
-pub fn remove(id: RollId) {
-  if not erase(as_kept(id)) { fail Refusal.not_saved }
-  for edition in saved_editions().filter(edition => edition.id == id) { _ = erase(edition) }
+pub fn remove(ids: [RollId]) {
+  all = saved_editions()
+  for id in ids {
+    if not erase(id, as_kept) { fail Refusal.not_saved }
+    for edition in all.get(id) else continue { _ = erase(id, edition) }
+  }
 }
 
-fn key_of(edition: Edition) -> Text { "{key_prefix}{edition.id}/{edition.number}" }
+fn key_of(id: Str, edition: Edition) -> Text { "{key_prefix}{id}/{edition}" }
 
-fn edition_at(key: Str) -> Edition? {
-  (id, number) = (try key.strip_prefix(key_prefix)).cut('/')
-  edition = Edition { id, number: try (try number).to_int() }
-  if key_of(edition) == key { edition } else { none }
+fn saved_editions() -> Map<RollId, List<Edition>> {
+  var all = Map<RollId, List<Edition>>()
+  for key in Storage.keys(area) {
+    (id, number) = (key.strip_prefix(key_prefix) else continue).cut('/')
+    edition = number?.to_int() else continue
+    if key_of(id, edition) == key { all.get_or_insert(id, []).push(edition) }
+  }
+
+  all
 }
 
-fn saved_editions() -> List<Edition> { Storage.keys(area).filter_map(key => edition_at(key)) }
-
-// It's none if the roll has gone, or can't be read.
-fn find(saved: [Edition], id: RollId) -> KeptRoll? {
-  entry = try json.try_decode<Saved>(try Storage.get(area, key_of(try listed(saved, id))))
+fn read(id: RollId, edition: Edition) -> KeptRoll? {
+  entry = try json.try_decode<Saved>(try Storage.get(area, key_of(id, edition)))
   if entry.checksum != crc32(0, entry.roll.text()) { return none }
   file = try json.try_decode<RollFile>(entry.roll.text())
   best = file.performance() catch _ { return none }
@@ -79,10 +80,10 @@ fn find(saved: [Edition], id: RollId) -> KeptRoll? {
   KeptRoll { id, name: file.name, added: entry.added, best }
 }
 
-fn write(edition: Edition, roll: KeptRoll) {
+fn write(roll: KeptRoll, edition: Edition) {
   file = json.encode_raw(RollFile.of(roll.name, roll.best))
   entry = Saved { added: roll.added, checksum: crc32(0, file.text()), roll: file }
-  if not Storage.set(area, key_of(edition), json.encode(entry)) { fail Refusal.not_saved }
+  if not Storage.set(area, key_of(roll.id, edition), json.encode(entry)) { fail Refusal.not_saved }
 }
 
-fn erase(edition: Edition) -> Bool { Storage.set(area, key_of(edition), none) }
+fn erase(id: RollId, edition: Edition) -> Bool { Storage.set(area, key_of(id, edition), none) }

@@ -46,7 +46,7 @@ test "rolls are listed latest first, and a new best keeps its place and clears t
     == Judged { id: "a", name: "Second", best: 60, outcome: :new_best }
   expect bests() == [("Third", 50), ("Second", 100), ("First", 50)]
   expect Storage.keys(area) == ["roll/a/0", "roll/a/100", "roll/b/0", "roll/c/0"]
-  remove("a")
+  remove(["a"])
   expect Storage.keys(area) == ["roll/b/0", "roll/c/0"]
 }
 
@@ -66,7 +66,7 @@ test "a tie, a worse playing, a removed roll and a refusal all change nothing" {
   with Storage = Tab { texts: tab.texts, is_full: true } {
     expect add("b", "Other", scoring(1)) fails Refusal.not_saved
     expect judge("a", scoring(99).playing)?.outcome == :not_saved
-    expect remove("a") fails Refusal.not_saved
+    expect remove(["a"]) fails Refusal.not_saved
     expect bests() == [("Mine", 50)]
   }
 }
@@ -114,7 +114,7 @@ fn carry_out(deed: Deed, new_name: Str, edit model: Map<Text, Int>) {
       if edit model.get(id) is some(best) { best = max(best, score) }
     }
     :remove(which) => if seen.get(which) is some(id) {
-      remove(id)
+      remove([id])
       _ = model.swap_remove(id)
     }
   }
@@ -138,5 +138,14 @@ test "however far one tab lags behind the other, no roll is lost or revived and 
         expect bests().sorted() == model.map((name, best) => (name, best)).sorted()
       }
     }
+  }
+}
+
+test "storage that's crammed with spoiled rolls is still read in one pass" {
+  var texts = Map<Text, Text>()
+  for id in 0..50_000 { texts["roll/{id}/0"] = "" }
+  with Storage = Tab { texts } {
+    remove(load().unreadable[1..])
+    expect load().unreadable.size == 1
   }
 }
