@@ -6,6 +6,7 @@ import ./guide { Guide }
 import ./keyboard { Keyboard }
 import ./orders
 import ./rack/my_rolls { MyRolls }
+import ./rack/saved
 import ./report/report { Report }
 import ./rules/advice { advise }
 import ./rules/units { psi }
@@ -13,6 +14,10 @@ import ./scene/scene { Scene }
 import ./session
 
 with Speakers = WebAudio {}
+
+// Only the rack writes to the browser's storage, and it removes a roll only when she has said yes.
+claim never uses Storage.set except [saved.add, saved.judge, saved.remove]
+claim before saved.remove(_) { dialog.confirm returned true }
 
 fn key_down(event: KeyEvent) {
   Speakers.wake()

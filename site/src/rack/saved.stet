@@ -30,6 +30,8 @@ pub fn load() -> Rack {
 
 // The id has to be one that no roll has ever had.
 pub fn add(id: RollId, typed: Str, best: Performance) -> KeptRoll {
+  claim erase never called
+
   rack = load()
   name = rack.admit(typed)
   latest = rack.rolls.first()?.added else 0
@@ -40,6 +42,15 @@ pub fn add(id: RollId, typed: Str, best: Performance) -> KeptRoll {
 
 // Saves the playing if it beats the roll's best. It's none if the roll has gone.
 pub fn judge(id: RollId, playing: Playing) -> Judged? {
+  // It erases only lesser bests of this roll, and only once the new one has been saved.
+  claim before erase(erased, edition) {
+    erased == id and 0 < edition < playing.score and write returned _
+  }
+
+  claim before write(roll, edition) {
+    roll.id == id and roll.best.playing == playing and edition == playing.score
+  }
+
   all = saved_editions()
   saved = try all.get(id)
   roll = try read(id, try listed(saved))

@@ -23,6 +23,13 @@ pub type Outcome = no_better | new_best | not_saved
 
 // The roll as it would be with this playing of its notes, if that's better than its best.
 pub fn KeptRoll.bettered_by(self, playing: Playing) -> KeptRoll? {
+  claim (result is not none) == (playing.score > @best.playing.score)
+  claim if result is some(bettered) {
+    bettered.best.playing == playing
+      and bettered.best.roll == @best.roll
+      and (bettered.id, bettered.name, bettered.added) == (@id, @name, @added)
+  }
+
   if playing.score <= @best.playing.score { return none }
   KeptRoll { ..self, best: Performance { roll: @best.roll, playing } }
 }
@@ -30,6 +37,11 @@ pub fn KeptRoll.bettered_by(self, playing: Playing) -> KeptRoll? {
 // Whether a page of the log could have left this, with its holes in order of their starts. That
 // also limits the work of playing it.
 pub fn Performance.is_repeatable(self) -> Bool {
+  // It has notes, which all lie within the 90 seconds after the leader.
+  claim if result {
+    @roll.holes.size > 0 and every hole in @roll.holes { 300 <= hole.start < hole.end <= 9300 }
+  }
+
   end = end_of_notes(@roll.holes) else return false
   is_in_time(@playing.history.entries, end)
 }

@@ -54,6 +54,8 @@ pub fn Refit.new() -> Refit { Refit {} }
 
 // It's none if there are too many pipes, or one is listed twice.
 pub fn Refit.of(take wide: List<Pipe>) -> Refit? {
+  claim if result is some(refit) { refit.wide == old wide }
+
   if wide.size > most_wide_pipes or (wide.size == 2 and wide[0] == wide[1]) { return none }
   Refit { wide }
 }

@@ -15,6 +15,13 @@ pub data Rack { rolls: List<KeptRoll>, unreadable: List<RollId> }
 
 // Returns the name that a new roll would be listed under, or fails if it can't be added.
 pub fn Rack.admit(self, typed: Str) -> Text {
+  spec wanted = unicode.trim(typed)
+  spec is_taken = Tune.all.any(tune => unicode.name_key(tune.title) == unicode.name_key(wanted))
+    or @rolls.any(roll => unicode.name_key(roll.name) == unicode.name_key(wanted))
+  spec fits = 1 <= wanted.size <= 2560 and unicode.grapheme_count(wanted) <= 40
+  claim succeeds == (@rolls.size < 20 and fits and not is_taken)
+  claim if succeeds { result == wanted }
+
   if @rolls.size >= most_rolls { fail Refusal.full_rack }
   name = unicode.trim(typed)
   if name.is_empty() { fail Refusal.blank_name }

@@ -71,6 +71,8 @@ pub fn LogPage.best_to_beat(self) -> Int? {
 
 // The kept rolls whose notes were heard to the end on this page, with none added.
 pub fn LogPage.rolls_heard(self) -> List<RollId> {
+  claim result.is_empty() or (@replay is some(replay) and replay.is_whole and not replay.is_joined)
+
   if @score_to_beat() is not none and @replay is some(replay) {
     replay.piece.counts_for
   } else {
@@ -156,6 +158,14 @@ pub fn Recital.play_again(edit self, edit organ: Organ) {
     }
   }
 
+  // It's just what would be kept, which has the page's own pipes unless it's started over.
+  claim if @piece is some(Piece { roll, origin: :last_time(playing), .. }) {
+    @page.to_keep() == Performance { roll, playing }
+      and (@page.is_cut_short() or playing.refit == @page.refit)
+  } else {
+    @page.to_keep() is none
+  }
+
   // With a score to beat, the organ is put back and waits. Without one it's left alone.
   claim if @piece?.origin is some(:last_time(last_time)) {
     organ.condition() == last_time.history.start and @is_organ_waiting
@@ -167,6 +177,13 @@ pub fn Recital.play_again(edit self, edit organ: Organ) {
 }
 
 pub fn Recital.play_kept(edit self, edit organ: Organ, kept: KeptRoll) {
+  claim identical(@page, old @page) and keeps_books_and_pipes(old organ, organ)
+  claim organ.condition() == kept.best.playing.history.start and @is_organ_waiting
+  claim @piece is some(piece)
+    and piece.roll == kept.best.roll
+    and piece.origin == :last_time(kept.best.playing)
+    and piece.counts_for == [kept.id]
+
   @replay(edit organ, Piece {
     title: kept.name,
     roll: kept.best.roll,
@@ -179,12 +196,12 @@ pub fn Recital.play_kept(edit self, edit organ: Organ, kept: KeptRoll) {
 pub fn Recital.note_kept(edit self, id: RollId) { @page.kept_as.push(id) }
 pub fn Recital.note_judged(edit self, judged: Judged) { @page.judged.push(judged) }
 
-// The score that a performance really gives on its own pipes, left alone. It's played on a spare
-// organ, by the same code as any replay.
-pub fn rehearse(performance: Performance) -> Int {
-  Performance { roll, playing } = performance
+// The score that a roll really gives on these pipes, left alone. It's played on a spare organ, by
+// the same code as any replay.
+pub fn rehearse(roll: Roll, history: History, refit: Refit) -> Int {
+  playing = Playing { history, refit, score: 0 }
   var recital = Recital(), organ = Organ()
-  organ.fit(playing.refit)
+  organ.fit(refit)
   recital.replay(edit organ, Piece { title: own_title, roll, origin: :last_time(playing) })
   while not recital.has_roll_run_out() { _ = recital.tick(edit organ, []) }
   recital.page.logbook.percent_judged(:in_tune)
@@ -269,6 +286,10 @@ pub fn Recital.tick(edit self, edit organ: Organ, held: [Note]) -> Tick {
   claim @is_page_finished
     or @page.history.start
       == if old @is_page_finished { old organ.condition() } else { old @page.history.start }
+
+  // Its pipes are those that were wide then.
+  claim @is_page_finished
+    or @page.refit == if old @is_page_finished { old organ.refit } else { old @page.refit }
 
   // A replay's page keeps the piece that it's repeating, in case it's stopped early.
   spec replaying = if (old @piece)?.origin is some(:shelf) { none } else { old @piece }

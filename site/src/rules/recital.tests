@@ -340,6 +340,11 @@ test "a performance that overran is replayed on the organ as it is, with no chor
   }
 }
 
+fn is_true_to_its_score(performance: Performance) -> Bool {
+  Performance { roll, playing } = performance
+  rehearse(roll, playing.history, playing.refit) == playing.score
+}
+
 test "a page is kept with the pipes that it was played on, and gives its score again on them" (
   wide: Pipe?,
   ticked_later: Pipe,
@@ -357,7 +362,7 @@ test "a page is kept with the pipes that it was played on, and gives its score a
   best = recital.page.to_keep() else panic("it can't be kept")
   expect best.playing.refit == refit
   expect best.playing.score == recital.page.logbook.percent_judged(:in_tune)
-  expect rehearse(best) == best.playing.score and best.is_repeatable()
+  expect is_true_to_its_score(best) and best.is_repeatable()
 
   // It's played on another day, on an organ that has been through something else.
   var later = Recital(), other = Organ()
@@ -418,7 +423,7 @@ test "a roll that only just fits can be bettered, though the page of its playing
   while not recital.has_roll_run_out() { _ = recital.tick(edit organ, []) }
   expect recital.page.why_not_kept() == :too_long and recital.page.rolls_heard() == ["a"]
   best = Performance { roll: kept.best.roll, playing: recital.page.playing() }
-  expect best.is_repeatable() and rehearse(best) == best.playing.score
+  expect best.is_repeatable() and is_true_to_its_score(best)
 
   // That page has lost the first chord, so its replay isn't of the roll's notes.
   _ = replay(edit recital, edit organ)

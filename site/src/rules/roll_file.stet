@@ -43,6 +43,14 @@ pub fn RollFile.of(name: Str, performance: Performance) -> RollFile {
 
 // Checks everything but the score.
 pub fn RollFile.performance(self) -> Performance {
+  claim if succeeds {
+    result.is_repeatable() and result.playing.refit.wide == @wide_pipes
+  }
+
+  claim if succeeds {
+    result.playing.history == History { start: @start, entries: @events }
+  }
+
   if @notes.is_empty() { fail Refusal.no_notes }
   refit = Refit.of(@wide_pipes) else fail Refusal.beyond_organ
   var holes = List<Hole>()
@@ -66,12 +74,20 @@ pub fn write(name: Str, performance: Performance) -> Text {
 
 // Reads a file that could have come from anyone, and finds its score by playing it.
 pub fn open(text: Str) -> Opened {
+  claim if succeeds {
+    result.performance is Performance { roll, playing }
+      and playing.score == rehearse(roll, playing.history, playing.refit)
+  }
+
   file = json.decode<RollFile>(text) catch error {
     is_out_of_range = error.cause == :invalid and not error.has_wrong_form()
     fail if is_out_of_range { Refusal.beyond_organ } else { Refusal.not_a_roll }
   }
 
-  var performance = file.performance()
-  performance.playing.score = rehearse(performance)
-  Opened { name: file.name, performance }
+  Performance { roll, playing } = file.performance()
+  score = rehearse(roll, playing.history, playing.refit)
+  Opened {
+    name: file.name,
+    performance: Performance { roll, playing: Playing { ..playing, score } },
+  }
 }
