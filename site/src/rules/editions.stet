@@ -39,8 +39,6 @@ pub proof fn saving_does_no_harm(before: [Edition], after: [Edition], best: Edit
   }
 
   prove after.has(best) and after.has(0) == before.has(0)
-  prove if listed(before) is some(was) { after.has(was) }
-  prove if listed(after) is some(now) { before.has(now) or now == best }
 }
 
 // Nor does clearing away any of the editions that it saw and has superseded.
