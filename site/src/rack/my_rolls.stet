@@ -89,8 +89,8 @@ pub view MyRolls() {
     }
     if @rack.rolls.is_empty() {
       <p class="hint">
-        "Your rack is empty. Play something, read the log and press “Keep this roll”, or open a"
-        " roll that a friend has sent you."
+        if @rack.unreadable.is_empty() { "Your rack is empty. " }
+        "Play something, read the log and press “Keep this roll”, or open a roll from a friend."
       </p>
     } else {
       <Table table={@table} label="Your rolls" class="kept">

@@ -9,7 +9,8 @@ with test_tabs, Speakers = FakeSpeakers {}
 
 test "an empty rack says how to fill it" {
   tab = fresh_page()
-  expect listed(tab) == [] and tab.has_text(css(".rack"), "press “Keep this roll”")
+  expect listed(tab) == [] and tab.has_text(css(".rack"), "Your rack is empty.")
+  expect tab.has_text(css(".rack"), "press “Keep this roll”")
 }
 
 test "opening the rack stops a roll, and ends the log's page" {
@@ -102,6 +103,8 @@ test "a saved roll that can't be read is reported, and the organ and the other r
   tab = fresh_page()
   tab.store(:unsent, "roll/spoiled/0", "\{ not a roll")
   tab.reload()
+  expect listed(tab) == [] and not tab.has_text(css(".rack"), "Your rack is empty.")
+  tab.click("Close")
   keep_triad(tab)
   expect tuning(tab) == "66% in tune" and listed(tab) == ["Triad | 66% | No wide pipes"]
   expect alerts(tab) == ["1 saved roll can't be read."]
