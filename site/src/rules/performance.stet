@@ -3,7 +3,7 @@ import ./fire { ticks_to_shovel }
 import ./history { Entry, History }
 import ./log { kept_ticks, longest_repeated_silence, longest_rest_ticks }
 import ./organ { Chore, ticks_to_drain }
-import ./pipes { Refit }
+import ./pipes { Pipe, Refit }
 import ./roll { Hole, Roll, leader_ticks }
 
 // One time through some notes. `refit` is the pipes that they were played on, and `score` is the
@@ -11,6 +11,18 @@ import ./roll { Hole, Roll, leader_ticks }
 pub data Playing { history: History, refit: Refit, score: Int }
 
 pub data Performance { roll: Roll, playing: Playing }
+
+pub fn Performance.without(self, pipes: [Pipe]) -> Performance {
+  // It gains no pipe, loses only these, and is otherwise the same.
+  claim every pipe: Pipe {
+    result.playing.refit.wide.has(pipe) == (@playing.refit.wide.has(pipe) and not pipes.has(pipe))
+  }
+
+  claim result.roll == @roll and result.playing.history == @playing.history
+  claim result.playing.score == @playing.score
+
+  Performance { roll: @roll, playing: Playing { ..@playing, refit: @playing.refit.without(pipes) } }
+}
 
 pub type RollId = Text
 

@@ -60,6 +60,14 @@ pub fn Refit.of(take wide: List<Pipe>) -> Refit? {
   Refit { wide }
 }
 
+pub fn Refit.without(self, pipes: [Pipe]) -> Refit {
+  claim every pipe: Pipe {
+    result.wide.has(pipe) == (@wide.has(pipe) and not pipes.has(pipe))
+  }
+
+  Refit { wide: @wide.filter(pipe => not pipes.has(pipe)) }
+}
+
 pub fn Refit.can_toggle(self, pipe: Pipe) -> Bool {
   @wide.has(pipe) or @wide.size < most_wide_pipes
 }

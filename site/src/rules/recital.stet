@@ -196,15 +196,19 @@ pub fn Recital.play_kept(edit self, edit organ: Organ, kept: KeptRoll) {
 pub fn Recital.note_kept(edit self, id: RollId) { @page.kept_as.push(id) }
 pub fn Recital.note_judged(edit self, judged: Judged) { @page.judged.push(judged) }
 
-// The score that a roll really gives on these pipes, left alone. It's played on a spare organ, by
-// the same code as any replay.
+// The score that a roll really gives on these pipes, left alone.
 pub fn rehearse(roll: Roll, history: History, refit: Refit) -> Int {
+  rehearsal_log(roll, history, refit).percent_judged(:in_tune)
+}
+
+// Plays the roll on a spare organ, by the same code as any replay.
+pub fn rehearsal_log(roll: Roll, history: History, refit: Refit) -> Logbook {
   playing = Playing { history, refit, score: 0 }
   var recital = Recital(), organ = Organ()
   organ.fit(refit)
   recital.replay(edit organ, Piece { title: own_title, roll, origin: :last_time(playing) })
   while not recital.has_roll_run_out() { _ = recital.tick(edit organ, []) }
-  recital.page.logbook.percent_judged(:in_tune)
+  recital.page.logbook
 }
 
 fn Recital.replay(edit self, edit organ: Organ, take piece: Piece) {

@@ -1,0 +1,46 @@
+// Which wide pipes are left off a roll as it's kept or bettered.
+import ./bottleneck { Shortfalls }
+import ./performance { Performance }
+import ./pipes { Pipe, Refit }
+import ./recital { rehearsal_log, rehearse }
+
+// The wide pipes that have no shortfall, in the order of the log's table.
+pub fn idle(refit: Refit, shortfalls: Shortfalls) -> List<Pipe> {
+  claim every pipe: Pipe {
+    result.has(pipe) == (refit.wide.has(pipe) and shortfalls.of_pipe(pipe) == 0)
+  }
+
+  Pipe.all.filter(pipe => refit.wide.has(pipe) and shortfalls.of_pipe(pipe) == 0)
+}
+
+// The pipes to leave off. One may have no shortfall only because it's wide, so the roll is tried
+// without it. `logged` is none if the log's page has only part of the performance.
+pub fn unneeded(played: Performance, logged: Shortfalls?) -> List<Pipe> {
+  spec all_idle = idle(played.playing.refit, logged else shortfalls_of(played))
+
+  // Only idle pipes go. They all do if the score allows, and otherwise one does if any can.
+  claim every pipe in result { all_idle.has(pipe) }
+  claim if can_spare(played, all_idle) { result == all_idle }
+  claim if result.is_empty() {
+    every pipe in all_idle { not can_spare(played, [pipe]) }
+  }
+
+  // What's then listed gives exactly its listed score on its listed pipes.
+  claim result.is_empty()
+    or (played.without(result) is Performance { roll, playing }
+      and rehearse(roll, playing.history, playing.refit) == playing.score)
+
+  pipes = idle(played.playing.refit, logged else shortfalls_of(played))
+  if pipes.is_empty() or can_spare(played, pipes) { return pipes }
+  if pipes.size == 1 { return [] }
+  if pipes.first_where(pipe => can_spare(played, [pipe])) is some(spare) { [spare] } else { [] }
+}
+
+fn shortfalls_of(played: Performance) -> Shortfalls {
+  rehearsal_log(played.roll, played.playing.history, played.playing.refit).shortfalls
+}
+
+fn can_spare(played: Performance, pipes: [Pipe]) -> Bool {
+  Performance { roll, playing } = played
+  rehearse(roll, playing.history, playing.refit.without(pipes)) == playing.score
+}
