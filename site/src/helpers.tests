@@ -96,3 +96,32 @@ pub fn play_from_rack(tab: BrowserTab, name: Str) {
 }
 
 pub fn alerts(tab: BrowserTab) -> List<Text> { tab.texts(css("dialog [role=alert]")) }
+
+pub fn new_bests(tab: BrowserTab) -> List<Text> { tab.texts(css(".new-best")) }
+
+// Opens the log, and ticks or unticks these pipes.
+pub fn toggle(tab: BrowserTab, pipes: [Str]) {
+  if tab.count(css(".rack")) == 1 { tab.click("Close") }
+  if tab.count(css("dialog")) == 0 { tab.click("Read the log") }
+  for pipe in pipes { tab.click("Widen the {pipe}") }
+}
+
+pub fn downloaded(tab: BrowserTab, name: Str) -> Text {
+  open_rack(tab)
+  tab.click("Download {name}")
+  file = tab.downloads().last() else panic("nothing was downloaded")
+  expect file.name == "{name}.roll.json"
+  file.text()
+}
+
+pub fn open_file(tab: BrowserTab, contents: [u8]) {
+  open_rack(tab)
+  tab.add_file("sent.json", "application/json", contents)
+  tab.type(css("input[type=file]"), "sent.json")
+  wait(200ms)
+}
+
+pub fn edited(file: Str, from: Str, to: Str) -> Text {
+  expect file.contains(from)
+  file.replace(from, to)
+}

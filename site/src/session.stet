@@ -1,10 +1,13 @@
 // The state of the page, and the clock that drives it.
 import page
+import worker
 import ./rack/saved
+import ./rules/bottleneck { Shortfalls }
 import ./rules/hands { Finger, Hands }
+import ./rules/idle_pipes { idle, unneeded }
 import ./rules/notes { Note }
 import ./rules/organ { Organ, Tick }
-import ./rules/performance { KeptRoll }
+import ./rules/performance { KeptRoll, Performance }
 import ./rules/pipes { Pipe, Refit }
 import ./rules/recital { Recital }
 import ./rules/tunes { Tune }
@@ -52,12 +55,33 @@ pub fn play_kept(kept: KeptRoll) {
   @recital.play_kept(edit @organ, kept)
 }
 
-// Puts the log's page in the rack, and returns the name that it's listed under.
-pub fn keep_page(typed: Str) -> Text {
-  best = @recital.page.to_keep() else panic("the log offered to keep a page that overran")
-  kept = saved.add(page.uuid(), typed, best)
+// The name that a roll is listed under, and the wide pipes that it didn't need.
+pub data Kept { name: Text, left_off: List<Pipe> }
+
+// Puts the log's page in the rack. The log has to stay open meanwhile, so that the page can't turn.
+pub fn keep_page(typed: Str) -> Kept {
+  played = @recital.page.to_keep() else panic("the log offered to keep a page that overran")
+  logged = if @recital.page.is_cut_short() { none } else { some(@recital.page.logbook.shortfalls) }
+  var left_off = List<Pipe>()
+  if may_have_idle_pipes(played, logged) {
+    // She shouldn't have to wait for a refusal.
+    _ = saved.load().admit(typed)
+    left_off = await find_unneeded(played, logged)
+  }
+
+  kept = saved.add(page.uuid(), typed, played.without(left_off))
   @recital.note_kept(kept.id)
-  kept.name
+  Kept { name: kept.name, left_off }
+}
+
+// Without the whole performance's log, any wide pipe may have had no shortfall.
+fn may_have_idle_pipes(played: Performance, logged: Shortfalls?) -> Bool {
+  not idle(played.playing.refit, logged else Shortfalls()).is_empty()
+}
+
+// Trying a long roll takes seconds, so it's done on another thread if there is one.
+fn find_unneeded(played: Performance, logged: Shortfalls?) -> List<Pipe> {
+  await worker.run(() => unneeded(played, logged)) else unneeded(played, logged)
 }
 
 // A roll that's stopped before its first note leaves nothing new to read.

@@ -1,20 +1,11 @@
-import test_tabs { BrowserTab, css, wait }
+import test_tabs { css, wait }
 import ../audio/web_audio { Speakers }
 import ../helpers {
   FakeSpeakers, alerts, blame, c5, fresh_page, hear_out, hold_for, keep_as, keep_triad,
-  keep_two_triads, listed, open_rack, play_from_rack, replay, tuning,
+  keep_two_triads, listed, new_bests, open_rack, play_from_rack, replay, toggle, tuning,
 }
 
 with test_tabs, Speakers = FakeSpeakers {}
-
-fn new_bests(tab: BrowserTab) -> List<Text> { tab.texts(css(".new-best")) }
-
-// Opens the log, and ticks or unticks these pipes.
-fn toggle(tab: BrowserTab, pipes: [Str]) {
-  if tab.count(css(".rack")) == 1 { tab.click("Close") }
-  if tab.count(css("dialog")) == 0 { tab.click("Read the log") }
-  for pipe in pipes { tab.click("Widen the {pipe}") }
-}
 
 test "the log's replay of a kept page can better it, and the roll then takes its pipes" {
   set_time_limit(180s)

@@ -36,7 +36,9 @@ test "a roll's pipes can be fitted in place of any others" {
   tab.click("Widen the Aft run")
   tab.click("Widen the Main")
   tab.click("Close")
-  keep_triad(tab, name: "Wide")
+  hold_for(tab, "{triad} e t i", 1s)
+  tab.press("shift+l")
+  keep_as(tab, "Wide")
   expect listed(tab)[0].ends_with(" | Main and Aft run")
 
   tab.click("Fit its pipes: Narrow")

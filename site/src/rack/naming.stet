@@ -2,7 +2,7 @@
 import widgets/dialog { Dialog }
 import ../rules/refusal { Refusal }
 
-pub view Naming(title: Str, accept: Str, refusal: Refusal?, on.name: Text, on.close) {
+pub view Naming(title: Str, accept: Str, refusal: Refusal?, is_busy: Bool = false, on.name: Text, on.close) {
   var typed = ""
 
   <Dialog aria-label={title} on.close={on.close()}>
@@ -12,7 +12,7 @@ pub view Naming(title: Str, accept: Str, refusal: Refusal?, on.name: Text, on.cl
       if refusal is some(why) { <p class="danger" role="alert">{why.sentence}</p> }
       <footer>
         <button type="button" on.click={on.close()}>"Cancel"</button>
-        <button class="primary">{accept}</button>
+        <button class="primary" aria-busy={is_busy}>{accept}</button>
       </footer>
     </form>
   </Dialog>

@@ -1,31 +1,11 @@
-import test_tabs { BrowserTab, css, wait }
+import test_tabs { css }
 import ../audio/web_audio { Speakers }
 import ../helpers {
-  FakeSpeakers, alerts, blame, fresh_page, keep_as, keep_triad, keep_two_triads, listed, numbers,
-  open_rack, play_from_rack, tuning,
+  FakeSpeakers, alerts, blame, downloaded, edited, fresh_page, keep_as, keep_triad, keep_two_triads,
+  listed, numbers, open_file, play_from_rack, tuning,
 }
 
 with test_tabs, Speakers = FakeSpeakers {}
-
-fn downloaded(tab: BrowserTab, name: Str) -> Text {
-  open_rack(tab)
-  tab.click("Download {name}")
-  file = tab.downloads().last() else panic("nothing was downloaded")
-  expect file.name == "{name}.roll.json"
-  file.text()
-}
-
-fn open_file(tab: BrowserTab, contents: [u8]) {
-  open_rack(tab)
-  tab.add_file("sent.json", "application/json", contents)
-  tab.type(css("input[type=file]"), "sent.json")
-  wait(200ms)
-}
-
-fn edited(file: Str, from: Str, to: Str) -> Text {
-  expect file.contains(from)
-  file.replace(from, to)
-}
 
 test "a downloaded roll opens in another browser with its real score, and leaves the organ alone" {
   set_time_limit(180s)

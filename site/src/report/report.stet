@@ -3,7 +3,7 @@ import icons { Icon }
 import widgets/dialog { Dialog }
 import ../rack/naming { Naming }
 import ../rules/log { Logbook, Overrun, kept_ticks, longest_repeated_silence }
-import ../rules/pipes { Refit, most_wide_pipes }
+import ../rules/pipes { Pipe, Refit, most_wide_pipes }
 import ../rules/recital { LogPage }
 import ../rules/refusal { Refusal }
 import ../rules/units { ticks_per_second }
@@ -38,6 +38,12 @@ fn spare_bore(refit: Refit) -> Text {
   }
 
   "There's wide bore for {spare.with_noun("more pipe", "more pipes")}. A wide pipe loses a quarter as much pressure."
+}
+
+// This follows another sentence, if there's anything to say.
+fn not_needed(left_off: [Pipe]) -> Text {
+  if left_off.is_empty() { return "" }
+  " It didn't need the {left_off.map(pipe => pipe.label).join(" or the ")}."
 }
 
 pub view Report() {
@@ -82,10 +88,13 @@ pub view Report() {
 view Keep(obstacle: Overrun?) {
   var is_naming = false
   var refusal: Refusal? = none
-  var kept_as: Text? = none
+  var kept: session.Kept? = none
 
-  fn keep(typed: Str) {
-    @kept_as = session.keep_page(typed) catch why {
+  action keep(typed: Text) {
+    skip if running
+
+    @refusal = none
+    @kept = await session.keep_page(typed) catch Refusal(why) {
       @refusal = why
       return
     }
@@ -93,11 +102,16 @@ view Keep(obstacle: Overrun?) {
     @is_naming = false
   }
 
+  fn give_up() {
+    keep.stop()
+    @is_naming = false
+  }
+
   <p class="keeping" role="status">
     if obstacle is some(overrun) {
       "{excess(overrun)} was too long for this roll to be kept."
-    } else if @kept_as is some(name) {
-      "It's in My rolls, as “{name}”."
+    } else if @kept is some(kept) {
+      "It's in My rolls, as “{kept.name}”.{not_needed(kept.left_off)}"
     }
   </p>
   <button disabled={obstacle is not none} on.click={(@is_naming, @refusal) = (true, none)}>
@@ -109,8 +123,9 @@ view Keep(obstacle: Overrun?) {
       title="Name this roll"
       accept="Keep"
       refusal={@refusal}
+      is_busy={keep.running}
       on.name={keep(value)}
-      on.close={@is_naming = false}
+      on.close={give_up()}
     />
   }
 }
