@@ -26,6 +26,9 @@ pub var recital = Recital()
 pub type Overlay = log | guide | rack
 pub var overlay: Overlay? = none
 
+// The rack may be open by the time that a new best loses its idle pipes, so it watches this count.
+pub var bests_trimmed = 0
+
 fn first_tick() -> Tick {
   var unplayed = Organ()
   unplayed.tick([])
@@ -105,6 +108,28 @@ fn finish_page() {
   @recital.finish()
   for id in ids {
     if saved.judge(id, @recital.page.playing()) is some(judged) { @recital.note_judged(judged) }
+  }
+
+  if not ids.is_empty() { trim_new_bests() }
+}
+
+// A new best is saved before it's tried without its idle pipes, so that closing the tab meanwhile
+// can't lose it.
+action trim_new_bests() {
+  overlap if running
+
+  new_bests = @recital.page.judged.filter(judged => judged.outcome == :new_best)
+  if new_bests.is_empty() { return }
+  roll = @recital.page.replay?.piece.roll else panic("only a replay can be a new best")
+  played = Performance { roll, playing: @recital.page.playing() }
+  logged = @recital.page.logbook.shortfalls
+  if not may_have_idle_pipes(played, logged) { return }
+  left_off = await find_unneeded(played, logged)
+  if left_off.is_empty() { return }
+  for judged in new_bests {
+    if not saved.leave_off(judged.id, played.playing, left_off) { continue }
+    @recital.note_left_off(judged, left_off)
+    @bests_trimmed += 1
   }
 }
 

@@ -1,8 +1,9 @@
+import crc { crc32 }
 import test_tabs { BrowserTab, css, wait }
 import ../audio/web_audio { Speakers }
 import ../helpers {
-  FakeSpeakers, alerts, downloaded, fresh_page, hold_for, keep_as, listed, numbers, open_file,
-  play_from_rack, replay, toggle, triad, tuning,
+  FakeSpeakers, alerts, downloaded, edited, fresh_page, hold_for, keep_as, keep_triad, listed,
+  new_bests, numbers, open_file, play_from_rack, replay, toggle, triad, tuning,
 }
 
 with test_tabs, Speakers = FakeSpeakers {}
@@ -119,4 +120,105 @@ test "a name is refused before the roll is tried, and giving up while it's tried
   tab.click("Cancel")
   wait_for_trial()
   expect keeping(tab) == "" and listed(tab) == []
+}
+
+// Keeps the triad at 66%, and widens the main and the aft run.
+fn ready_to_better() -> BrowserTab {
+  tab = fresh_page()
+  keep_triad(tab)
+  toggle(tab, ["Main", "Aft run"])
+  tab
+}
+
+// Replays the triad, and presses this button just after its notes have ended.
+fn end_replay_by(tab: BrowserTab, button: Str) {
+  tab.click("Play these notes again")
+  wait(4200ms)
+  tab.click(button)
+}
+
+test "an idle pipe is left off a new best, but stays wide on the organ" {
+  set_time_limit(120s)
+  tab = ready_to_better()
+  replay(tab)
+  wait_for_trial()
+  expect tuning(tab) == "86% in tune (66% last time)"
+  expect new_bests(tab) == ["A new best for “Triad”. It didn't need the Aft run."]
+  expect tab.is_checked("Widen the Main") and tab.is_checked("Widen the Aft run")
+  expect listed(tab) == ["Triad | 86% | Main"]
+  tab.click("Fit its pipes: Triad")
+  expect tab.texts(css(".pipe.wide text")) == ["Main"]
+  play_from_rack(tab, "Triad")
+  expect tuning(tab) == "86% in tune (best 86%)"
+}
+
+test "a new best keeps the pipes that made it one, though they show no shortfall" {
+  set_time_limit(120s)
+  tab = replayed_on([], keys: "i p ]")
+  keep(tab, "High")
+  toggle(tab, ["Main", "Midship run"])
+  replay(tab)
+  wait_for_trial()
+  expect new_bests(tab) == ["A new best for “High”."]
+  expect listed(tab) == ["High | 95% | Main and Midship run"]
+}
+
+test "a rack that's already open shows each new best without its idle pipe" {
+  set_time_limit(120s)
+  tab = ready_to_better()
+  keep(tab, "Copy")
+  end_replay_by(tab, "My rolls")
+  wait_for_trial()
+  expect listed(tab) == ["Copy | 86% | Main", "Triad | 86% | Main"]
+}
+
+test "nothing is said to be left off a new best that the browser won't save" {
+  set_time_limit(120s)
+  tab = ready_to_better()
+  tab.set_storage_full(true)
+  replay(tab)
+  wait_for_trial()
+  expect new_bests(tab) == ["That beat the best for “Triad”, but this browser wouldn't save it."]
+  expect listed(tab) == ["Triad | 66% | No wide pipes"]
+}
+
+test "a new best isn't lost if the page is reloaded, or the storage fills, while it's tried" {
+  set_time_limit(120s)
+  tab = ready_to_better()
+  end_replay_by(tab, "Stop the roll")
+  is_reloaded = each(true, false)
+  if is_reloaded { tab.reload() } else { tab.set_storage_full(true) }
+  wait_for_trial()
+  if not is_reloaded { expect new_bests(tab) == ["A new best for “Triad”."] }
+  expect listed(tab) == ["Triad | 86% | Main and Aft run"]
+}
+
+test "a roll that was opened or saved with an idle pipe still lists it after a tie" {
+  set_time_limit(120s)
+  sender = replayed_on(["Bass branch", "Treble branch"])
+  keep(sender, "Triad")
+  file = edited(downloaded(sender, "Triad"), `["bass"]`, `["bass","treble"]`)
+  sender.close()
+
+  tab = fresh_page(browser: "friend")
+  if each(true, false) {
+    open_file(tab, file)
+  } else {
+    tab.store(:unsent, "roll/old/0", "\{\"added\":1,\"checksum\":{crc32(0, file)},\"roll\":{file}}")
+  }
+
+  expect listed(tab) == ["Triad | 100% | Bass branch and Treble branch"]
+  tab.click("Fit its pipes: Triad")
+  play_from_rack(tab, "Triad")
+  wait_for_trial()
+  expect tuning(tab) == "100% in tune (best 100%)" and new_bests(tab) == [] and keeping(tab) == ""
+  expect listed(tab) == ["Triad | 100% | Bass branch and Treble branch"]
+
+  // A copy is a roll that's newly kept, even if it's taken from a playing that was stopped.
+  tab.click("Play Triad")
+  wait(3400ms)
+  tab.click("Stop the roll")
+  keep(tab, "Copy")
+  expect listed(tab)
+    == ["Copy | 100% | Bass branch", "Triad | 100% | Bass branch and Treble branch"]
 }

@@ -33,6 +33,7 @@ fn row_of(roll: KeptRoll) -> RollRow {
 
 pub view MyRolls() {
   var rack = saved.load()
+  var trims_seen = session.bests_trimmed
   var refusal: Refusal? = none
   live other_tabs = storage.watch(saved.key_prefix, on.outside_change: @rack = saved.load())
   live columns = [
@@ -42,6 +43,13 @@ pub view MyRolls() {
     column("buttons", "", sortable: false, has_data: false),
   ]
   live table = data_table.table(@rack.rolls.map(row_of), row => row.id, @columns)
+
+  task follow_trims {
+    restart on session.bests_trimmed
+
+    if @trims_seen != session.bests_trimmed { @rack = saved.load() }
+    @trims_seen = session.bests_trimmed
+  }
 
   action remove(ids: List<RollId>, what: Text) {
     skip if running

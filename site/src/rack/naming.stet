@@ -2,7 +2,14 @@
 import widgets/dialog { Dialog }
 import ../rules/refusal { Refusal }
 
-pub view Naming(title: Str, accept: Str, refusal: Refusal?, is_busy: Bool = false, on.name: Text, on.close) {
+pub view Naming(
+  title: Str,
+  accept: Str,
+  refusal: Refusal?,
+  is_busy: Bool = false,
+  on.name: Text,
+  on.close,
+) {
   var typed = ""
 
   <Dialog aria-label={title} on.close={on.close()}>

@@ -5,6 +5,7 @@ import json { Json, RawJson }
 import page
 import ../rules/editions { Edition, as_kept, listed, superseded }
 import ../rules/performance { Judged, KeptRoll, Performance, Playing, RollId }
+import ../rules/pipes { Pipe }
 import ../rules/rack { Rack }
 import ../rules/refusal { Refusal }
 import ../rules/roll_file { RollFile }
@@ -61,6 +62,24 @@ pub fn judge(id: RollId, playing: Playing) -> Judged? {
   Judged { ..judged, outcome: :new_best }
 }
 
+// Saves a new best again without these pipes. Returns false if the browser won't, or if that
+// playing is no longer the roll's best.
+pub fn leave_off(id: RollId, playing: Playing, pipes: [Pipe]) -> Bool {
+  // Writing the edition that was kept could bring back a removed roll.
+  require playing.score > as_kept
+  claim erase never called
+  claim before write(roll, edition) {
+    roll.id == id
+      and roll.best.playing == Playing { ..playing, refit: playing.refit.without(pipes) }
+      and edition == playing.score
+  }
+
+  roll = read_listed(id) else return false
+  if roll.best.playing != playing { return false }
+  write(KeptRoll { ..roll, best: roll.best.without(pipes) }, playing.score) catch _ { return false }
+  true
+}
+
 pub fn remove(ids: [RollId]) {
   all = saved_editions()
   for id in ids {
@@ -80,6 +99,11 @@ fn saved_editions() -> Map<RollId, List<Edition>> {
   }
 
   all
+}
+
+fn read_listed(id: RollId) -> KeptRoll? {
+  all = saved_editions()
+  read(id, try listed(try all.get(id)))
 }
 
 fn read(id: RollId, edition: Edition) -> KeptRoll? {

@@ -23,8 +23,9 @@ fn put(edit texts: Map<Text, Text>, key: Str, value: Str?) {
   if value is some(text) { texts[key] = text } else { _ = texts.swap_remove(key) }
 }
 
-fn scoring(score: Int) -> Performance {
+fn scoring(score: Int, wide: [Pipe] = []) -> Performance {
   var recital = Recital(), organ = Organ()
+  for pipe in wide { organ.toggle_width(pipe) }
   _ = recital.tick(edit organ, [0])
   var performance = recital.page.to_keep() else panic("it can't be kept")
   performance.playing.score = score
@@ -71,6 +72,20 @@ test "a tie, a worse playing, a removed roll and a refusal all change nothing" {
   }
 }
 
+test "pipes are left off a new best only while it's still the roll's best" with Storage = Tab {} {
+  _ = add("a", "Mine", scoring(50))
+  (first, second) = (scoring(60, wide: [:aft]).playing, scoring(70, wide: [:main, :aft]).playing)
+  for playing in [first, second] { _ = judge("a", playing) }
+  expect not leave_off("a", first, [:aft])
+  expect not leave_off("a", scoring(70, wide: [:main]).playing, [:main])
+  expect load().rolls[0].best.playing == second
+
+  expect leave_off("a", second, [:aft])
+  expect load().rolls[0].best == scoring(70, wide: [:main])
+  remove(["a"])
+  expect not leave_off("a", second, [:aft]) and Storage.keys(area) == []
+}
+
 test "a saved roll that's damaged or forged is set aside, and is left as it is"
     with Storage = Tab {} {
   (from, to, is_checksum_mended) = each(
@@ -110,7 +125,8 @@ fn carry_out(deed: Deed, new_name: Str, edit model: Map<Text, Int>) {
       model[new_name] = score
     }
     :play(which, score) => if seen.get(which) is some(id) {
-      _ = judge(id, scoring(score).playing)
+      playing = scoring(score, wide: [:aft]).playing
+      if judge(id, playing)?.outcome == :new_best { expect leave_off(id, playing, [:aft]) }
       if edit model.get(id) is some(best) { best = max(best, score) }
     }
     :remove(which) => if seen.get(which) is some(id) {

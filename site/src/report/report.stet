@@ -159,7 +159,9 @@ view Tuning(page: LogPage) {
     for judged in page.judged key judged.id {
       match judged.outcome {
         :no_better => {}
-        :new_best => <p class="new-best"><b>"A new best"</b> " for “{judged.name}”."</p>
+        :new_best => <p class="new-best">
+          <b>"A new best"</b> " for “{judged.name}”.{not_needed(judged.left_off)}"
+        </p>
         :not_saved => <p class="new-best" role="alert">
           "That beat the best for “{judged.name}”, but this browser wouldn't save it."
         </p>

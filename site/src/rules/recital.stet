@@ -196,6 +196,13 @@ pub fn Recital.play_kept(edit self, edit organ: Organ, kept: KeptRoll) {
 pub fn Recital.note_kept(edit self, id: RollId) { @page.kept_as.push(id) }
 pub fn Recital.note_judged(edit self, judged: Judged) { @page.judged.push(judged) }
 
+// This does nothing if the page that was judged has given way to another.
+pub fn Recital.note_left_off(edit self, judged: Judged, pipes: [Pipe]) {
+  claim identical(@page, LogPage { ..old @page, judged: @page.judged })
+
+  if @page.judged.find(judged) is some(index) { @page.judged[index].left_off = pipes }
+}
+
 // The score that a roll really gives on these pipes, left alone.
 pub fn rehearse(roll: Roll, history: History, refit: Refit) -> Int {
   rehearsal_log(roll, history, refit).percent_judged(:in_tune)
