@@ -1,5 +1,5 @@
 #!/usr/bin/env python3
-"""Opens and plays the heaviest roll that the limits allow in the built page, which mustn't stall.
+"""Opens, plays and keeps the heaviest roll that the limits allow in the built page, which mustn't stall.
 
 The page tests only pretend to use another thread, so only this covers the real one.
 """
@@ -72,6 +72,16 @@ def play(tab, seconds):
     time.sleep(1)
 
 
+def keep(tab, name):
+    """The playing was stopped early, so the whole roll is gone through to find its idle pipes."""
+    tab.evaluate("press('Keep this roll')")
+    tab.expect("the name's field", "document.activeElement.tagName", lambda tag: tag == "INPUT")
+    tab.call("Input.insertText", text=name)
+    tab.evaluate("press('Keep')")
+    said = f"It's in My rolls, as “{name}”."
+    tab.expect(said, "texts('.keeping')", lambda found: found == [said], seconds=120)
+
+
 with serve_and_open() as (tab, address):
     tab.visit(address, HELPERS)
     tab.expect("the keyboard", "document.querySelectorAll('.key').length", lambda keys: keys == 32)
@@ -82,6 +92,7 @@ with serve_and_open() as (tab, address):
     timed(tab, "refusing", lambda: open_file(
         tab, roll.ljust(16_000_001), "[role=alert]", "That file isn't a whole roll."))
     timed(tab, "playing", lambda: play(tab, 8))
+    timed(tab, "keeping", lambda: keep(tab, "Copy"))
     made, *parts = [int(figure.replace(",", "")) for figure in tab.evaluate("texts('.ledger b')")]
     if made != sum(parts):
         sys.exit(f"{made} units were made, but the books have {parts}")
