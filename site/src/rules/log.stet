@@ -86,6 +86,11 @@ pub fn Logbook.record(edit self, tick: Tick) {
       max(old @longest_silence, old @ticks_of_rest)
     }
 
+  // Until a note ends it, a silence makes nothing too long, and pushes no note out of what's kept.
+  claim if played.is_empty() {
+    @overrun() == old @overrun() and @oldest_kept() == old @oldest_kept()
+  }
+
   // The strokes gain just this tick's open valves, and lose nothing from the last 90 seconds.
   claim played.is_empty() or @ticks == old @ticks + 1
   claim every note: Note {

@@ -429,3 +429,30 @@ test "a roll that only just fits can be bettered, though the page of its playing
   _ = replay(edit recital, edit organ)
   expect recital.page.rolls_heard() == []
 }
+
+test "the silence after the last note changes nothing that's kept, replayed or compared" (
+  moves: Moves,
+  ticks_over: i8,
+  afterward: Lulls,
+) {
+  set_time_limit(120s)
+  var recital = Recital(), organ = Organ()
+
+  // The notes end within three seconds of the 90, on either side. Only two seconds of a rest count.
+  length = 9000 + 2 * Int(ticks_over)
+  var played = 1, rest = 0, longest_rest = 0
+  _ = recital.tick(edit organ, [0, 4, 7])
+  for move in moves + [Move { lulls: [], beat: Beat { keys: [31], ticks: 0 } }] {
+    pass(edit recital, edit organ, move.lulls)
+    rest += move.lulls.sum(lull => if lull is :pause(ticks) { ticks } else { 0 })
+    if move.beat.keys.is_empty() { continue }
+    _ = recital.tick(edit organ, move.beat.keys)
+    (played, longest_rest, rest) = (played + min(rest, 200) + 1, max(longest_rest, rest), 0)
+  }
+
+  for _ in played..length { _ = recital.tick(edit organ, [31]) }
+  at_once = recital.page.to_piece()
+  pass(edit recital, edit organ, afterward + [:pause(1)])
+  expect recital.page.to_piece() == at_once
+  expect (recital.page.to_keep() is not none) == (length <= 9000 and longest_rest <= 6000)
+}
