@@ -7,7 +7,7 @@ import ../rules/whistle { voiced_pressure }
 
 pub view Chart(log: Logbook) {
   live from = log.oldest_kept()
-  live length = log.ticks - @from
+  live length = log.length - @from
   live seconds = (F64(@length) / F64(ticks_per_second)).to_fixed(1)
 
   <figure>
@@ -33,7 +33,7 @@ pub view Chart(log: Logbook) {
         aria-label="The pressure that the boiler supplied"
       >
         <path class="trace" d={pressure_path(log)}/>
-        <path class="enough" d="M {@from} {100 - psi(voiced_pressure)} H {log.ticks}"/>
+        <path class="enough" d="M {@from} {100 - psi(voiced_pressure)} H {log.length}"/>
       </svg>
     </div>
     <figcaption>
@@ -43,7 +43,7 @@ pub view Chart(log: Logbook) {
         </span>
       }
       <span class="length">
-        if log.ticks > kept_ticks { "The last {@seconds} seconds" } else { "{@seconds} seconds" }
+        if log.length > kept_ticks { "The last {@seconds} seconds" } else { "{@seconds} seconds" }
       </span>
     </figcaption>
   </figure>
@@ -63,6 +63,9 @@ fn strokes_path(strokes: [Stroke], verdict: Verdict) -> Text {
 
 // The area under the readings, with no pressure at the bottom and 100 psi at the top.
 fn pressure_path(log: Logbook) -> Text {
-  points = log.readings.map(reading => "L{reading.at} {100 - psi(reading.pressure)}").join("")
-  "M{log.oldest_kept()} 100{points}H{log.ticks}V100Z"
+  points = log.readings
+    .filter(reading => reading.at < log.length)
+    .map(reading => "L{reading.at} {100 - psi(reading.pressure)}")
+    .join("")
+  "M{log.oldest_kept()} 100{points}H{log.length}V100Z"
 }

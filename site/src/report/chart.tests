@@ -8,15 +8,18 @@ test "each note is drawn at its pitch and time, in the color of its verdict" {
   tab = open_tab("/")
   for key in ["z", "c", "b"] { tab.press(key) }
   wait(5s)
+  tab.press("z")
+  wait(5s)
   tab.press("shift+l")
 
-  // A tap lasts ten ticks, and the log keeps two seconds of the silence after it.
-  expect tab.attribute(css(".notes"), "viewBox") == "0 0 210 33"
-  expect tab.attribute(css(".notes [data-verdict=in_tune]"), "d") == "M0 32H10M0 28H10"
+  // A tap lasts ten ticks. The chart has two seconds of the first silence, and none of the last.
+  expect tab.attribute(css(".notes"), "viewBox") == "0 0 220 33"
+  expect tab.attribute(css(".notes [data-verdict=in_tune]"), "d") == "M0 32H10M0 28H10M210 32H220"
   expect tab.attribute(css(".notes [data-verdict=sagging]"), "d") == "M0 25H10"
-  expect (tab.attribute(css(".trace"), "d") else "").starts_with("M0 100L0 15L20 16L40 16")
+  trace = tab.attribute(css(".trace"), "d") else ""
+  expect trace.starts_with("M0 100L0 15L20 16L40 16") and trace.ends_with("L200 16H220V100Z")
   expect tab.texts(css("figcaption span")) == [
-    "In tune 66%", "Cold and flat 0%", "Sagging 33%", "Sputtering 0%", "Choked 0%", "2.1 seconds",
+    "In tune 75%", "Cold and flat 0%", "Sagging 25%", "Sputtering 0%", "Choked 0%", "2.2 seconds",
   ]
 }
 

@@ -34,8 +34,11 @@ pub data Reading { at: Int, pressure: Pressure }
 // Why a performance can't be gone through again just as it was.
 pub type Overrun = too_long | long_silence
 
+// `ticks` is the log's clock, which starts with the first note. `length` is where it stood when the
+// latest note ended, so a silence counts only once another note has come.
 pub type Logbook {
   pub readonly ticks: Int = 0,
+  pub readonly length: Int = 0,
   pub readonly shortfalls: Shortfalls = Shortfalls(),
   pub readonly strokes: List<Stroke> = [],
   pub readonly readings: List<Reading> = [],
@@ -45,7 +48,7 @@ pub type Logbook {
   longest_silence: Int = 0,
 }
   claim every notes, chord in @chords { chord.notes == notes and notes.size >= 3 }
-  claim @ticks >= 0 and every stroke in @strokes { stroke.start < stroke.end }
+  claim 0 <= @length <= @ticks and every stroke in @strokes { stroke.start < stroke.end }
 
   // The chords are never charged with more than the whole performance went without.
   claim every pipe: Pipe {
@@ -85,6 +88,10 @@ pub fn Logbook.record(edit self, tick: Tick) {
     } else {
       max(old @longest_silence, old @ticks_of_rest)
     }
+
+  // The length runs to the end of the latest note, and takes in two seconds of a silence at most.
+  claim @ticks == old @ticks + if @ticks_of_rest <= 200 { 1 } else { 0 }
+  claim @length == if played.is_empty() { old @length } else { @ticks }
 
   // Until a note ends it, a silence makes nothing too long, and pushes no note out of what's kept.
   claim if played.is_empty() {
@@ -129,6 +136,7 @@ pub fn Logbook.record(edit self, tick: Tick) {
 
   @ticks_of_rest = if open.is_empty() { @ticks_of_rest + 1 } else { 0 }
   if @ticks_of_rest <= longest_rest_ticks { @advance_clock(tick.supply) }
+  if not open.is_empty() { @length = @ticks }
 }
 
 // Those among the first `count` that were open, from the lowest up.
@@ -201,9 +209,9 @@ fn Logbook.advance_clock(edit self, pressure: Pressure) {
 }
 
 pub fn Logbook.oldest_kept(self) -> Int {
-  claim result == max(0, @ticks - 9000)
+  claim result == max(0, @length - 9000)
 
-  max(0, @ticks - kept_ticks)
+  max(0, @length - kept_ticks)
 }
 
 spec fn was_open(strokes: [Stroke], note: Note, at: Int) -> Bool {
@@ -233,11 +241,9 @@ pub fn Logbook.to_roll(self) -> Roll {
   }))
 }
 
-pub fn Logbook.end_of_last_note(self) -> Int { @strokes.map(stroke => stroke.end).max() else 0 }
-
 pub fn Logbook.overrun(self) -> Overrun? {
-  claim (result == :too_long) == (@ticks > 9000)
-  claim (result is none) == (@ticks <= 9000 and @longest_silence <= 6000)
+  claim (result == :too_long) == (@length > 9000)
+  claim (result is none) == (@length <= 9000 and @longest_silence <= 6000)
 
   if @oldest_kept() > 0 { return :too_long }
   if @longest_silence > longest_repeated_silence { :long_silence } else { none }

@@ -97,7 +97,7 @@ fn LogPage.to_piece(self) -> Piece {
 
 pub fn LogPage.playing(self) -> Playing {
   Playing {
-    history: @history.before(@logbook.end_of_last_note()),
+    history: @history.before(@logbook.length),
     refit: @refit,
     score: @logbook.percent_judged(:in_tune),
   }

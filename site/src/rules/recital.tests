@@ -411,7 +411,7 @@ test "a playing counts for a kept roll only if its notes were heard, and always 
   }
 }
 
-test "a roll that only just fits can be bettered, though the page of its playing overruns" {
+test "a roll that only just fits can be bettered, by its playing or by the replay of that" {
   var recital = Recital(), organ = Organ()
   for at in 0..9000 {
     _ = recital.tick(edit organ, if at < 10 { [0, 4, 7] } else { [31] })
@@ -421,13 +421,12 @@ test "a roll that only just fits can be bettered, though the page of its playing
   organ.toggle_width(:bass)
   recital.play_kept(edit organ, kept)
   while not recital.has_roll_run_out() { _ = recital.tick(edit organ, []) }
-  expect recital.page.why_not_kept() == :too_long and recital.page.rolls_heard() == ["a"]
+  expect recital.page.why_not_kept() is none and recital.page.rolls_heard() == ["a"]
   best = Performance { roll: kept.best.roll, playing: recital.page.playing() }
   expect best.is_repeatable() and is_true_to_its_score(best)
 
-  // That page has lost the first chord, so its replay isn't of the roll's notes.
   _ = replay(edit recital, edit organ)
-  expect recital.page.rolls_heard() == []
+  expect recital.page.rolls_heard() == ["a"] and recital.page.to_keep() == best
 }
 
 test "the silence after the last note changes nothing that's kept, replayed or compared" (
