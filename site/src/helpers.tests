@@ -1,4 +1,4 @@
-import test_tabs { BrowserTab, becomes_true, css, open_blank_tab, wait }
+import test_tabs { BrowserTab, TestFile, becomes_true, css, open_blank_tab, wait }
 import ./audio/synth { Cue }
 import ./audio/web_audio { Speakers }
 
@@ -106,10 +106,14 @@ pub fn toggle(tab: BrowserTab, pipes: [Str]) {
   for pipe in pipes { tab.click("Widen the {pipe}") }
 }
 
-pub fn downloaded(tab: BrowserTab, name: Str) -> Text {
+pub fn download(tab: BrowserTab, name: Str) -> TestFile {
   open_rack(tab)
   tab.click("Download {name}")
-  file = tab.downloads().last() else panic("nothing was downloaded")
+  tab.downloads().last() else panic("nothing was downloaded")
+}
+
+pub fn downloaded(tab: BrowserTab, name: Str) -> Text {
+  file = download(tab, name)
   expect file.name == "{name}.roll.json"
   file.text()
 }
