@@ -14,6 +14,19 @@ import time
 
 PATIENCE_SECONDS = 30
 
+# Functions for a script to call in the page.
+STEPS = """
+window.texts = selector => [...document.querySelectorAll(selector)].map(it => it.innerText.trim());
+window.press = label => [...document.querySelectorAll("button")]
+  .find(it => (it.ariaLabel ?? it.innerText.trim()) === label).click();
+window.choose = text => {
+  const chosen = new DataTransfer(), input = document.querySelector("input[type=file]");
+  chosen.items.add(new File([text], "sent.json"));
+  input.files = chosen.files;
+  input.dispatchEvent(new Event("change", { bubbles: true }));
+};
+"""
+
 
 class Site(http.server.SimpleHTTPRequestHandler):
     is_reachable = True

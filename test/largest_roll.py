@@ -7,12 +7,12 @@ import json
 import sys
 import time
 
-from chromium import serve_and_open
+from chromium import STEPS, serve_and_open
 
 # A stalled page would take many seconds. This leaves room for a slow and busy machine.
 LONGEST_FRAME_MS = 3000
 
-HELPERS = """
+HELPERS = STEPS + """
 window.longestFrame = 0;
 let lastFrame;
 requestAnimationFrame(function count(now) {
@@ -21,15 +21,6 @@ requestAnimationFrame(function count(now) {
   window.frames_ = (window.frames_ ?? 0) + 1;
   requestAnimationFrame(count);
 });
-window.texts = selector => [...document.querySelectorAll(selector)].map(it => it.innerText.trim());
-window.press = label => [...document.querySelectorAll("button")]
-  .find(it => (it.ariaLabel ?? it.innerText.trim()) === label).click();
-window.choose = text => {
-  const chosen = new DataTransfer(), input = document.querySelector("input[type=file]");
-  chosen.items.add(new File([text], "sent.json"));
-  input.files = chosen.files;
-  input.dispatchEvent(new Event("change", { bubbles: true }));
-};
 """
 
 
