@@ -116,7 +116,7 @@ pub view MyRolls() {
 
 fn download(roll: KeptRoll) {
   text = roll_file.write(roll.name, roll.best)
-  Files.download(Files.from_bytes("{roll.name}.roll.json", "application/json", text))
+  Files.download(Files.from_bytes(roll_file.file_name(roll.name), "application/json", text))
 }
 
 view Buttons(roll: KeptRoll, on.remove) {

@@ -1,5 +1,6 @@
 // A roll as it's written down, in a file for a friend or in the browser's storage.
 import json { Json }
+import unicode
 import ./history { Entry, History }
 import ./log { kept_ticks }
 import ./notes { Note }
@@ -27,6 +28,16 @@ pub data Opened { name: Text, performance: Performance }
 // Every valve, opening and shutting at every tick for 90 seconds, takes under 3 MB. So a larger
 // file needn't be read, and this leaves room for one that an editor has indented.
 pub const largest_file_bytes = 16_000_000
+
+// A disk allows a file's name 255 bytes, and a browser needs some of those for endings of its own.
+const most_name_bytes = 200
+
+pub fn file_name(name: Str) -> Text {
+  claim result.ends_with(".roll.json") and 1 <= result.size - ".roll.json".size <= 200
+
+  fitting = name[..unicode.grapheme_start(name, most_name_bytes)]
+  "{if fitting.is_empty() { "Roll" } else { fitting }}.roll.json"
+}
 
 pub fn RollFile.of(name: Str, performance: Performance) -> RollFile {
   Performance { roll, playing } = performance

@@ -41,6 +41,47 @@ test "a file has the roll's name, start, chores and notes, and opens as it was" 
   expect write(opened.name, opened.performance) == sent_file()
 }
 
+test "a file's name has just the characters that end within 200 bytes" {
+  for size in [199, 200] {
+    fitting = "e" + "\u{301}".repeat(98) + "x".repeat(size - 197)
+    expect file_name(fitting) == "{fitting}.roll.json"
+    expect file_name(fitting + "é") == "{fitting}.roll.json"
+  }
+
+  expect file_name("é" + "\u{301}".repeat(99)) == "é{"\u{301}".repeat(99)}.roll.json"
+  expect file_name("e" + "\u{301}".repeat(100)) == "Roll.roll.json"
+}
+
+// A name is made of runs of one character, which is a mark with some accents piled on it.
+type Mark = letter | accented | syllable | flag | family
+data Run { mark: Mark, accents: u8?, times: u8 }
+type Runs = List<Run> where 1 <= it.size <= 4
+
+table written(mark: Mark) -> Str {
+  :letter   => "x"
+  :accented => "é"
+  :syllable => "की"
+  :flag     => "🇬🇧"
+  :family   => "👨\u{200d}👩\u{200d}👧\u{200d}👦"
+}
+
+test "any roll's file is named for all the characters that fit in 200 bytes, and opens whole" (
+  runs: Runs,
+) {
+  characters = runs.flat_map(
+    run => List.filled(
+      1 + run.times % 10,
+      written(run.mark) + "\u{301}".repeat((run.accents else 0) % 16),
+    )
+  )
+  name = characters.join("")
+  fitting = List
+    .filled_by(characters.size, last => characters[..=last].join(""))
+    .last_where(start => start.size <= 200)
+  expect file_name(name) == "{fitting else "Roll"}.roll.json"
+  expect open(write(name, two_triads())).name == name
+}
+
 test "the score is what the roll gives on its listed pipes, whatever the file says" {
   for said in ["99", "0", "-5", "1000"] {
     expect open(edited(`"score":58`, `"score":` + said)).performance.playing.score == 58
