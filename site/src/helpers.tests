@@ -118,10 +118,15 @@ pub fn downloaded(tab: BrowserTab, name: Str) -> Text {
   file.text()
 }
 
-pub fn open_file(tab: BrowserTab, contents: [u8]) {
+// The file is being read until the test next waits.
+pub fn choose_file(tab: BrowserTab, contents: [u8]) {
   open_rack(tab)
   tab.add_file("sent.json", "application/json", contents)
   tab.type(css("input[type=file]"), "sent.json")
+}
+
+pub fn open_file(tab: BrowserTab, contents: [u8]) {
+  choose_file(tab, contents)
   wait(200ms)
 }
 

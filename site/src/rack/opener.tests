@@ -1,8 +1,8 @@
-import test_tabs { css }
+import test_tabs { css, wait }
 import ../audio/web_audio { Speakers }
 import ../helpers {
-  FakeSpeakers, alerts, blame, downloaded, edited, fresh_page, keep_as, keep_triad, keep_two_triads,
-  listed, numbers, open_file, play_from_rack, tuning,
+  FakeSpeakers, alerts, blame, choose_file, downloaded, edited, fresh_page, keep_as, keep_triad,
+  keep_two_triads, listed, numbers, open_file, play_from_rack, tuning,
 }
 
 with test_tabs, Speakers = FakeSpeakers {}
@@ -107,4 +107,32 @@ test "a twenty-first roll is refused, whether it's kept or opened, until one is 
   tab.click("Read the log")
   keep_as(tab, "One more")
   expect listed(tab).size == 20 and listed(tab)[0].starts_with("One more")
+}
+
+test "a file that's being read keeps out a second, and its question waits for her answer" {
+  set_time_limit(120s)
+  tab = fresh_page()
+  keep_triad(tab)
+  file = downloaded(tab, "Triad")
+  choose_file(tab, file)
+  was_dimmed = tab.is_disabled("Open a roll")
+  choose_file(tab, edited(file, "Triad", "Second"))
+  wait(5s)
+  expect tab.is_visible("Give this roll another name")
+  expect was_dimmed and tab.count(css(".toolbar > button:disabled")) == 1
+  tab.type("Name", "Triad 2")
+  tab.click("Add")
+  expect listed(tab) == ["Triad 2 | 66% | No wide pipes", "Triad | 66% | No wide pipes"]
+  expect tab.is_enabled("Open a roll")
+}
+
+test "a file that was cut short keeps its refusal, though a second is chosen while it's read" {
+  set_time_limit(120s)
+  tab = fresh_page()
+  keep_triad(tab)
+  file = edited(downloaded(tab, "Triad"), "Triad", "Sent")
+  choose_file(tab, file.first_bytes(500))
+  open_file(tab, file)
+  expect alerts(tab) == ["That file isn't a whole roll."] and listed(tab).size == 1
+  expect tab.is_enabled("Open a roll")
 }
