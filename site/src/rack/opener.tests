@@ -1,3 +1,4 @@
+import random
 import test_tabs { css, wait }
 import ../audio/web_audio { Speakers }
 import ../helpers {
@@ -135,4 +136,70 @@ test "a file that was cut short keeps its refusal, though a second is chosen whi
   open_file(tab, file)
   expect alerts(tab) == ["That file isn't a whole roll."] and listed(tab).size == 1
   expect tab.is_enabled("Open a roll")
+}
+
+type Sent = new_name | taken_name | cut_short
+type Step = choose(Sent) | wait | answer | cancel | reopen
+
+// What has become of the file that was last taken.
+type Fate = being_read(Sent) | asked_about | refused | over
+
+test "whatever she does meanwhile, a file that's taken is added, refused or asked about" {
+  set_time_limit(180s)
+  var rng = random.new(each(1, 2, 3))
+  tab = fresh_page()
+  keep_triad(tab)
+  file = downloaded(tab, "Triad")
+  var fate = Fate.over, names: List<Text> = ["Triad"]
+  for turn in 0..50 {
+    sent = Sent.all[rng.below(3)]
+    steps: List<Step> = [:choose(sent), :choose(sent), :wait, :wait, :answer, :cancel, :reopen]
+    match (steps[rng.below(steps.size)], fate) {
+      (:choose(_), :being_read(_) | :refused | :over) => {
+        choose_file(tab, match sent {
+          :new_name => edited(file, "Triad", "Sent {names.size}")
+          :taken_name => file
+          :cut_short => Text(file.first_bytes(500))
+        })
+
+        if fate is :refused | :over { fate = :being_read(sent) }
+      }
+      (:wait, _) => {
+        wait(200ms)
+        if fate == :being_read(:new_name) { names.push("Sent {names.size}") }
+        fate = match fate {
+          :being_read(:new_name) => :over
+          :being_read(:taken_name) => :asked_about
+          :being_read(:cut_short) => :refused
+          else => fate
+        }
+      }
+      (:answer, :asked_about) => {
+        names.push("Named {turn}")
+        tab.type("Name", "Named {turn}")
+        tab.click("Add")
+        fate = :over
+      }
+      (:cancel, :asked_about) => {
+        tab.click("Cancel")
+        fate = :over
+      }
+      (:reopen, :being_read(_) | :refused | :over) => {
+        tab.press("escape")
+        tab.click("My rolls")
+        fate = :over
+      }
+      else => continue
+    }
+
+    expect listed(tab) == names.reversed().map(name => "{name} | 66% | No wide pipes")
+    expect alerts(tab).join("") == match fate {
+      :asked_about => "Another roll in your rack has that name."
+      :refused => "That file isn't a whole roll."
+      else => ""
+    }
+
+    is_dimmed = tab.count(css(".toolbar > button:disabled")) == 1
+    expect is_dimmed == (fate is :being_read(_) | :asked_about)
+  }
 }
