@@ -23,51 +23,63 @@ fn read(file: File) -> Reading {
   await worker.run(() => read_text(text)) else read_text(text)
 }
 
+// There's room for one file, which is being read or is waiting for another name.
+type Stage = free | reading(File) | unnamed(Performance, Refusal)
+
 pub view Opener(edit refusal: Refusal?, on.added) {
-  var unnamed: Performance? = none
-  var why_unnamed: Refusal? = none
+  var stage = Stage.free
 
-  action open(file: File) {
-    queue if running
+  // Unlike an action, a task stops when its view goes, so closing the rack gives the file up.
+  task open {
+    run while @stage is :reading(_)
 
+    :reading(file) = @stage else return
     @refusal = none
     match await read(file) {
       :opened(opened) => add(opened.name, opened.performance)
-      :refused(why) => @refusal = why
+      :refused(why) => refuse(why)
     }
   }
 
   fn add(name: Str, performance: Performance) {
-    @unnamed = none
     _ = saved.add(page.uuid(), name, performance) catch why {
-      if why.is_about_name() {
-        (@unnamed, @why_unnamed) = (performance, why)
-      } else {
-        @refusal = why
-      }
-
+      if why.is_about_name() { @stage = :unnamed(performance, why) } else { refuse(why) }
       return
     }
 
     on.added()
+    finish()
+  }
+
+  fn refuse(why: Refusal) {
+    @refusal = why
+    finish()
+  }
+
+  // The button lost the focus when it was dimmed, and gets it back unless she has moved on.
+  fn finish() {
+    if @stage is :unnamed(_, _) or not page.exists(".rack :focus") { Window.focus("open-roll") }
+    @stage = :free
   }
 
   <FileButton
+    id="open-roll"
     accept=".json,application/json"
     multiple={false}
-    aria-busy={open.running}
-    on.files={for file in value { open(file) }}
+    aria-busy={@stage is :reading(_)}
+    disabled={@stage is not :free}
+    on.files={if @stage is :free and value.first() is some(file) { @stage = :reading(file) }}
   >
     <Icon name={icons.folder_open}/>
     "Open a roll"
   </FileButton>
-  if @unnamed is some(performance) {
+  if @stage is :unnamed(performance, why) {
     <Naming
       title="Give this roll another name"
       accept="Add"
-      refusal={@why_unnamed}
+      refusal={why}
       on.name={add(value, performance)}
-      on.close={@unnamed = none}
+      on.close={finish()}
     />
   }
 }

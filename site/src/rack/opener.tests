@@ -203,3 +203,28 @@ test "whatever she does meanwhile, a file that's taken is added, refused or aske
     expect is_dimmed == (fate is :being_read(_) | :asked_about)
   }
 }
+
+test "closing the rack gives up the file that's being read" {
+  tab = fresh_page()
+  keep_triad(tab)
+  choose_file(tab, edited(downloaded(tab, "Triad"), "Triad", "Sent"))
+  tab.click("Close")
+  wait(1s)
+  expect listed(tab) == ["Triad | 66% | No wide pipes"] and tab.is_enabled("Open a roll")
+}
+
+test "the button gets the focus back when it works again, unless she has moved on" {
+  tab = fresh_page()
+  keep_triad(tab)
+  file = downloaded(tab, "Triad")
+  tab.focus("Open a roll")
+  open_file(tab, file)
+  tab.click("Cancel")
+  expect tab.is_focused("Open a roll")
+  open_file(tab, "")
+  expect tab.is_focused("Open a roll")
+  choose_file(tab, "")
+  tab.focus("Play Triad")
+  wait(200ms)
+  expect tab.is_focused("Play Triad")
+}
