@@ -1,4 +1,5 @@
-import test_tabs { BrowserTab, css, wait }
+import random
+import test_tabs { BoundingBox, BrowserTab, css, wait }
 import ./audio/web_audio { Speakers }
 import ./helpers {
   FakeSpeakers, fresh_page, hear_out, hold_for, keep_as, keep_triad, keys_down, open_rack, triad,
@@ -55,4 +56,116 @@ test "once a click has closed the log, a key sounds at once elsewhere, and soon 
   tab.pointer_down()
   wait(200ms)
   expect keys_down(tab).size == 1
+}
+
+type Pointer = mouse | finger
+
+// A point in the window.
+data Spot { x: F64, y: F64 }
+
+fn middle(box: BoundingBox) -> Spot {
+  Spot { x: box.x + box.width / 2.0, y: box.y + box.height / 2.0 }
+}
+
+// These press whatever is there.
+fn put_down(tab: BrowserTab, pointer: Pointer, spot: Spot) {
+  top = css(if tab.count(css("dialog")) == 0 { "main" } else { "dialog" })
+  box = tab.bounding_box(top)
+  (x, y) = (spot.x - box.x, spot.y - box.y)
+  match pointer {
+    :mouse => {
+      tab.point_at(top, x, y)
+      tab.pointer_down()
+    }
+    :finger => tab.finger_down(top, x, y)
+  }
+}
+
+fn lift(tab: BrowserTab, pointer: Pointer) {
+  if pointer == :mouse { tab.pointer_up() } else { tab.finger_up() }
+}
+
+fn press(tab: BrowserTab, pointer: Pointer, spot: Spot) {
+  put_down(tab, pointer, spot)
+  lift(tab, pointer)
+}
+
+// Whatever a press on the console could change.
+fn console(tab: BrowserTab) -> List<Text> {
+  tab.texts(css("dialog h2, .rolls, .key[data-verdict], .chores [aria-disabled=true]"))
+    + [tab.value("Volume")]
+}
+
+test "whatever closes the log, the rack or the guide, and whatever is beneath, a second press does nothing" {
+  set_time_limit(240s)
+  pointer = each(Pointer.mouse, Pointer.finger)
+  (opener, names) = each(
+    ("Read the log", "Close, Play these notes again"),
+    ("My rolls", "Close, Play Triad"),
+    ("How it works", "Back to the organ"),
+  )
+  buttons = names.split_text(", ").list()
+  tab = laptop()
+  keep_triad(tab)
+  tab.press("escape")
+  var rng = random.new(1)
+
+  // In a tall window a press on any part of the console is outside the dialog, which closes it.
+  for target in ["Stoke", "Daisy Bell", "My rolls", "Read the log", "Volume", "C4"] + buttons {
+    tab.resize(1280, if buttons.has(target) { 800 } else { 1500 })
+    tab.press_in(opener, "enter")
+    spot = middle(tab.bounding_box(target))
+    press(tab, pointer, spot)
+    expect tab.count(css("dialog")) == 0
+    wait(200ms * rng.below(3))
+    closed = console(tab)
+
+    // The press may outlast the half second.
+    put_down(tab, pointer, Spot { x: spot.x + F64(rng.below(21) - 10), y: spot.y + 5.0 })
+    wait(200ms * (1 + 3 * rng.below(2)))
+    expect console(tab) == closed
+    lift(tab, pointer)
+    expect console(tab) == closed
+    wait(600ms)
+  }
+}
+
+test "the same place is within 24 pixels, for half a second, after a click or a tap but not a key" {
+  set_time_limit(240s)
+  pointer = each(Pointer.mouse, Pointer.finger)
+  tab = laptop()
+  tab.set_frame_rate(10)
+  spot = middle(tab.bounding_box("C5"))
+  for (delay, across, down, sounds) in [
+    (490ms, 0.0, 0.0, false), (510ms, 0.0, 0.0, true), (0ms, -23.0, 0.0, false),
+    (0ms, 0.0, 25.0, true), (0ms, 16.0, -16.0, false), (0ms, -18.0, 18.0, true),
+  ] {
+    tab.press_in("My rolls", "enter")
+    press(tab, pointer, spot)
+    wait(delay)
+    put_down(tab, pointer, Spot { x: spot.x + across, y: spot.y + down })
+    wait(200ms)
+    expect keys_down(tab).size == Int(sounds)
+    lift(tab, pointer)
+    wait(600ms)
+  }
+
+  tab.press_in("My rolls", "enter")
+  press(tab, pointer, spot)
+  tab.press("z")
+  wait(100ms)
+  expect keys_down(tab) == ["Z"]
+
+  // A click that left the log open doesn't count, however soon a key then closes it.
+  for key in ["escape", "enter"] {
+    wait(600ms)
+    tab.press("shift+l")
+    words = middle(tab.bounding_box(css(".spare")))
+    press(tab, pointer, words)
+    tab.press_in("Close", key)
+    put_down(tab, pointer, words)
+    wait(200ms)
+    expect keys_down(tab).size == 1
+    lift(tab, pointer)
+  }
 }
