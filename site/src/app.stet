@@ -12,6 +12,7 @@ import ./rules/advice { advise }
 import ./rules/units { psi }
 import ./scene/scene { Scene }
 import ./session
+import ./stray_clicks
 
 with Speakers = WebAudio {}
 
@@ -27,6 +28,7 @@ fn key_down(event: KeyEvent) {
 view Page() {
   <main
     class="dark"
+    on.mount={stray_clicks.listen()}
     on.keydown={key_down(event)}
     on.keyup={keyboard.key_up(event)}
     on.pointerdown={Speakers.wake()}

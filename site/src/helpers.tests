@@ -77,9 +77,12 @@ pub fn keep_two_triads(tab: BrowserTab) {
   keep_triad(tab, name: "Two triads")
 }
 
+// A click that comes just after one on Close is measured, which would move the test to Chromium.
+pub fn close_dialog(tab: BrowserTab) { tab.press("escape") }
+
 pub fn open_rack(tab: BrowserTab) {
   if tab.count(css(".rack")) == 1 { return }
-  if tab.count(css("dialog")) == 1 { tab.click("Close") }
+  if tab.count(css("dialog")) == 1 { close_dialog(tab) }
   tab.click("My rolls")
 }
 
@@ -101,7 +104,7 @@ pub fn new_bests(tab: BrowserTab) -> List<Text> { tab.texts(css(".new-best")) }
 
 // Opens the log, and ticks or unticks these pipes.
 pub fn toggle(tab: BrowserTab, pipes: [Str]) {
-  if tab.count(css(".rack")) == 1 { tab.click("Close") }
+  if tab.count(css(".rack")) == 1 { close_dialog(tab) }
   if tab.count(css("dialog")) == 0 { tab.click("Read the log") }
   for pipe in pipes { tab.click("Widen the {pipe}") }
 }

@@ -12,6 +12,7 @@ import ./rules/pipes { Pipe, Refit }
 import ./rules/recital { Recital }
 import ./rules/tunes { Tune }
 import ./rules/units { ticks_per_second }
+import ./stray_clicks
 
 const ms_per_tick = 1000.0 / F64(ticks_per_second)
 
@@ -139,7 +140,10 @@ pub fn show(chosen: Overlay) {
   @overlay = chosen
 }
 
-pub fn close_overlay() { @overlay = none }
+pub fn close_overlay() {
+  stray_clicks.note_closing()
+  @overlay = none
+}
 
 task run_organ {
   var simulated_until = await Window.next_frame()
