@@ -1,5 +1,5 @@
-import test_tabs { BrowserTab, css, open_blank_tab, open_tab, wait }
-import ./helpers { FakeSpeakers, hear_out, hold_for, listed, triad, tuning }
+import test_tabs { css, open_tab, wait }
+import ./helpers { FakeSpeakers, hear_out, hold_for, listed, phone, triad, tuning }
 
 with test_tabs, Speakers = FakeSpeakers {}
 
@@ -35,15 +35,6 @@ test "a hidden tab's roll waits for the player to come back" {
   expect tab.is_visible("Stop the roll") and tab.count(css(".key[data-verdict]")) == 0
   wait(1s)
   expect tab.count(css(".key[data-verdict]")) > 0
-}
-
-fn phone(width: Int, height: Int, has_touch: Bool = true) -> BrowserTab {
-  tab = open_blank_tab()
-  if has_touch { tab.add_touch_screen() }
-  tab.set_frame_rate(5)
-  tab.resize(width, height)
-  tab.visit("/")
-  tab
 }
 
 test "on an upright phone the console's rows line up, and the pipes' names can be read" {

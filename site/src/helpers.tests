@@ -1,4 +1,4 @@
-import test_tabs { BrowserTab, TestFile, becomes_true, css, open_blank_tab, wait }
+import test_tabs { BoundingBox, BrowserTab, TestFile, becomes_true, css, open_blank_tab, wait }
 import ./audio/synth { Cue }
 import ./audio/web_audio { Speakers }
 
@@ -136,4 +136,45 @@ pub fn open_file(tab: BrowserTab, contents: [u8]) {
 pub fn edited(file: Str, from: Str, to: Str) -> Text {
   expect file.contains(from)
   file.replace(from, to)
+}
+
+pub fn phone(width: Int, height: Int, has_touch: Bool = true) -> BrowserTab {
+  tab = open_blank_tab()
+  if has_touch { tab.add_touch_screen() }
+  tab.set_frame_rate(5)
+  tab.resize(width, height)
+  tab.visit("/")
+  tab
+}
+
+pub type Pointer = mouse | finger
+
+// A point in the window.
+pub data Spot { x: F64, y: F64 }
+
+pub fn middle(box: BoundingBox) -> Spot {
+  Spot { x: box.x + box.width / 2.0, y: box.y + box.height / 2.0 }
+}
+
+// These press whatever is there.
+pub fn put_down(tab: BrowserTab, pointer: Pointer, spot: Spot) {
+  top = css(if tab.count(css("dialog")) == 0 { "main" } else { "dialog" })
+  box = tab.bounding_box(top)
+  (x, y) = (spot.x - box.x, spot.y - box.y)
+  match pointer {
+    :mouse => {
+      tab.point_at(top, x, y)
+      tab.pointer_down()
+    }
+    :finger => tab.finger_down(top, x, y)
+  }
+}
+
+pub fn lift(tab: BrowserTab, pointer: Pointer) {
+  if pointer == :mouse { tab.pointer_up() } else { tab.finger_up() }
+}
+
+pub fn press(tab: BrowserTab, pointer: Pointer, spot: Spot) {
+  put_down(tab, pointer, spot)
+  lift(tab, pointer)
 }

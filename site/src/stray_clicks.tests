@@ -1,9 +1,9 @@
 import random
-import test_tabs { BoundingBox, BrowserTab, css, wait }
+import test_tabs { BrowserTab, css, wait }
 import ./audio/web_audio { Speakers }
 import ./helpers {
-  FakeSpeakers, fresh_page, hear_out, hold_for, keep_as, keep_triad, keys_down, open_rack, triad,
-  tuning,
+  FakeSpeakers, Pointer, Spot, fresh_page, hear_out, hold_for, keep_as, keep_triad, keys_down, lift,
+  middle, open_rack, press, put_down, triad, tuning,
 }
 
 with test_tabs, Speakers = FakeSpeakers {}
@@ -56,38 +56,6 @@ test "once a click has closed the log, a key sounds at once elsewhere, and soon 
   tab.pointer_down()
   wait(200ms)
   expect keys_down(tab).size == 1
-}
-
-type Pointer = mouse | finger
-
-// A point in the window.
-data Spot { x: F64, y: F64 }
-
-fn middle(box: BoundingBox) -> Spot {
-  Spot { x: box.x + box.width / 2.0, y: box.y + box.height / 2.0 }
-}
-
-// These press whatever is there.
-fn put_down(tab: BrowserTab, pointer: Pointer, spot: Spot) {
-  top = css(if tab.count(css("dialog")) == 0 { "main" } else { "dialog" })
-  box = tab.bounding_box(top)
-  (x, y) = (spot.x - box.x, spot.y - box.y)
-  match pointer {
-    :mouse => {
-      tab.point_at(top, x, y)
-      tab.pointer_down()
-    }
-    :finger => tab.finger_down(top, x, y)
-  }
-}
-
-fn lift(tab: BrowserTab, pointer: Pointer) {
-  if pointer == :mouse { tab.pointer_up() } else { tab.finger_up() }
-}
-
-fn press(tab: BrowserTab, pointer: Pointer, spot: Spot) {
-  put_down(tab, pointer, spot)
-  lift(tab, pointer)
 }
 
 // Whatever a press on the console could change.
