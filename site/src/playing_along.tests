@@ -1,6 +1,10 @@
-import test_tabs { css, wait }
+import random
+import test_tabs { BrowserTab, becomes_true, css, wait }
 import ./audio/web_audio { Speakers }
-import ./helpers { FakeSpeakers, Pointer, fresh_page, hear_out, middle, phone, press }
+import ./helpers {
+  FakeSpeakers, Pointer, Spot, fresh_page, hear_out, keep_triad, lift, middle, phone, press,
+  put_down,
+}
 
 with test_tabs, Speakers = FakeSpeakers {}
 
@@ -36,4 +40,111 @@ test "if nobody played along, a click on Close works as soon as the log opens" {
   hear_out(tab)
   tab.click("Close")
   expect tab.count(css("dialog")) == 0
+}
+
+// What she's doing as a roll ends.
+table Ending     | holds_off: Bool {
+  just_let_go    | true
+  holding        | true
+  slid_off       | true
+  in_the_guide   | true
+  let_go_earlier | false
+  off_the_keys   | false
+  typing         | false
+  stopping       | false
+}
+
+// Plays the kept triad, whose log opens after 4.6 seconds.
+fn end_roll(tab: BrowserTab, pointer: Pointer, ending: Ending) {
+  c4 = middle(tab.bounding_box("C4"))
+  tab.press_in("My rolls", "enter")
+  tab.press_in("Play Triad", "enter")
+  wait(2s)
+  if ending != :typing { put_down(tab, pointer, c4) }
+  wait(if ending is :let_go_earlier | :off_the_keys { 1400ms } else { 1800ms })
+  match ending {
+    :holding => {}
+    :typing => tab.key_down("z")
+    :slid_off | :off_the_keys => if pointer == :mouse {
+      tab.point_at("C4", 20.0, -20.0)
+    } else {
+      tab.finger_move("C4", 20.0, -20.0)
+    }
+    else => lift(tab, pointer)
+  }
+
+  wait(600ms)
+  if ending == :in_the_guide { tab.press("?") }
+  if ending == :stopping {
+    press(tab, pointer, middle(tab.bounding_box("Stop the roll")))
+  }
+
+  expect becomes_true(1s, () => tab.count(css(".report")) == 1)
+  if ending == :holding { wait(1200ms) }
+  if ending is :holding | :slid_off | :off_the_keys { lift(tab, pointer) }
+  if ending == :typing { tab.key_up("z") }
+}
+
+fn ready_to_play() -> BrowserTab {
+  tab = fresh_page()
+  keep_triad(tab)
+  tab.press("escape")
+  tab
+}
+
+test "the log waits for a second with no press, just when a pointer was on a key as the roll ended" {
+  set_time_limit(300s)
+  pointer = each(Pointer.mouse, Pointer.finger)
+  tab = ready_to_play()
+  var rng = random.new(Int(pointer))
+  for ending in Ending.all {
+    end_roll(tab, pointer, ending)
+    page = tab.texts(css("dialog"))
+    targets: List<Text> = ["Close", "Widen the Main", "Keep this roll", "Play these notes again"]
+    spots = targets.map(target => middle(tab.bounding_box(target))) + [Spot { x: 5.0, y: 5.0 }]
+    if ending.holds_off {
+      for _ in 0..4 {
+        wait([0ms, 400ms, 990ms][rng.below(3)])
+        put_down(tab, pointer, spots[rng.below(spots.size)])
+        wait([0ms, 0ms, 1200ms][rng.below(3)])
+        lift(tab, pointer)
+        expect tab.texts(css("dialog")) == page
+      }
+
+      // Once it has taken a click, it takes the next at once.
+      wait(1010ms)
+      for is_wide in [true, false] {
+        press(tab, pointer, spots[1])
+        expect tab.is_checked("Widen the Main") == is_wide
+      }
+    }
+
+    press(tab, pointer, spots[0])
+    expect tab.count(css("dialog")) == 0
+  }
+}
+
+test "the computer's keys work in a log that's waiting, and it waits no more once Escape has closed it" {
+  set_time_limit(120s)
+  tab = ready_to_play()
+  end_roll(tab, :mouse, :just_let_go)
+  tab.press_in("Widen the Main", "space")
+  expect tab.is_checked("Widen the Main")
+  tab.press("escape")
+  tab.click("Read the log")
+  expect tab.texts(css("dialog h2")) == ["Triad"]
+  tab.click("Close")
+  expect tab.count(css("dialog")) == 0
+}
+
+test "the log goes on waiting while one finger stays down, however slowly another taps" {
+  set_time_limit(120s)
+  tab = ready_to_play()
+  tab.finger_down("G6", 20.0, 100.0, finger: 2)
+  end_roll(tab, :finger, :just_let_go)
+  wait(2s)
+  press(tab, :finger, Spot { x: 5.0, y: 5.0 })
+  tab.finger_up(finger: 2)
+  press(tab, :finger, Spot { x: 5.0, y: 5.0 })
+  expect tab.texts(css("dialog h2")) == ["Triad"]
 }
