@@ -39,7 +39,7 @@ pub fn press(finger: Finger, note: Note?) { @hands.press(finger, note) }
 pub fn slide(finger: Finger, note: Note?) { @hands.slide(finger, note) }
 pub fn tap(note: Note) { @hands.tap(note) }
 pub fn lift(finger: Finger) { @hands.lift(finger) }
-pub fn lift_all() { @hands = Hands() }
+pub fn lift_all() { @hands.lift_all() }
 
 pub fn stoke() { @recital.attend(edit @organ, :stoke) }
 pub fn drain() { @recital.attend(edit @organ, :drain) }
@@ -159,7 +159,9 @@ task run_organ {
 
 fn tick() {
   @latest = @recital.tick(edit @organ, @hands.tick())
-  if @recital.has_roll_run_out() { stop_roll() }
+  if not @recital.has_roll_run_out() { return }
+  stop_roll()
+  if @hands.was_pointer_on_key() { stray_clicks.hold_off() }
 }
 
 // A key that's let go in another window is never reported.
