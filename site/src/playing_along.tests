@@ -3,7 +3,7 @@ import test_tabs { BrowserTab, becomes_true, css, wait }
 import ./audio/web_audio { Speakers }
 import ./helpers {
   FakeSpeakers, Pointer, Spot, fresh_page, hear_out, keep_triad, lift, middle, phone, press,
-  put_down,
+  put_down, hold_for, triad,
 }
 
 with test_tabs, Speakers = FakeSpeakers {}
@@ -147,4 +147,29 @@ test "the log goes on waiting while one finger stays down, however slowly anothe
   tab.finger_up(finger: 2)
   press(tab, :finger, Spot { x: 5.0, y: 5.0 })
   expect tab.texts(css("dialog h2")) == ["Triad"]
+}
+
+test "a log that's waiting can be scrolled by a finger, and then goes on waiting" {
+  set_time_limit(120s)
+  tab = phone(390, 640)
+  hold_for(tab, triad, 1s)
+  tab.press("shift+l")
+  tab.press_in("Play these notes again", "enter")
+  c4 = middle(tab.bounding_box("C4"))
+  while tab.count(css("dialog")) == 0 {
+    press(tab, :finger, c4)
+    wait(200ms)
+  }
+
+  top = tab.bounding_box(css("dialog h2")).y
+  tab.finger_down(css("dialog"), 180.0, 400.0)
+  tab.finger_move(css("dialog"), 180.0, 200.0)
+  tab.finger_up()
+  expect tab.bounding_box(css("dialog h2")).y < top - 100.0
+  press(tab, :finger, Spot { x: 3.0, y: 3.0 })
+  expect tab.count(css(".report")) == 1
+
+  wait(1010ms)
+  press(tab, :finger, Spot { x: 3.0, y: 3.0 })
+  expect tab.count(css(".report")) == 0
 }

@@ -158,3 +158,34 @@ test "after a silence of over a minute, a replay leaves the organ as it is and s
   replay(tab)
   expect tuning(tab) == "{score} ({score.cut(' ').0} last time)" and tab.count(css(".overrun")) == 0
 }
+
+test "a performance that began in a drain waits with the cocks open, and is replayed from there" {
+  set_time_limit(120s)
+  tab = fresh_page()
+  tab.click("Drain")
+  hold_for(tab, triad, 2s)
+  tab.press("shift+l")
+  expect tuning(tab) == "24% in tune"
+
+  wait(10s)
+  tab.click("Play these notes again")
+  wait(2800ms)
+  expect tab.count(css(".cock.open")) == 4 and gauge(tab) == 85
+  hear_out(tab)
+  expect (tuning(tab), blame(tab)) == ("24% in tune (24% last time)", "Bass branch: 1,448 of 1,716")
+}
+
+test "a long performance is replayed from 90 seconds before its last note ended" {
+  set_time_limit(180s)
+  tab = fresh_page()
+  hold_for(tab, "p", 10s)
+  hold_for(tab, "]", 85s)
+  wait(5s)
+  tab.press("shift+l")
+  expect tab.texts(css(".length")) == ["The last 90.0 seconds"]
+  tab.click("Play these notes again")
+  wait(7800ms)
+  expect keys_down(tab) == ["P"]
+  wait(400ms)
+  expect keys_down(tab) == ["]"]
+}

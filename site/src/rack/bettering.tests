@@ -142,3 +142,19 @@ test "a new best that the browser won't save isn't called one" {
   expect new_bests(tab) == ["That beat the best for “Triad”, but this browser wouldn't save it."]
   expect listed(tab) == ["Triad | 66% | No wide pipes"]
 }
+
+test "a roll that's started over is compared with its best, and a replay of that with last time" {
+  set_time_limit(120s)
+  tab = fresh_page()
+  keep_triad(tab)
+  open_rack(tab)
+  tab.click("Play Triad")
+  wait(3400ms)
+  tab.click("Stop the roll")
+  expect tuning(tab) == "66% in tune"
+  tab.click("Play all the notes again")
+  hear_out(tab)
+  expect tuning(tab) == "66% in tune (best 66%)"
+  replay(tab)
+  expect tuning(tab) == "66% in tune (66% last time)" and tab.texts(css("dialog h2")) == ["Triad"]
+}

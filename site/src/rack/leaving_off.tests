@@ -222,3 +222,33 @@ test "a roll that was opened or saved with an idle pipe still lists it after a t
   expect listed(tab)
     == ["Copy | 100% | Bass branch", "Triad | 100% | Bass branch and Treble branch"]
 }
+
+test "a pipe stays if it went short only after the point where the replay was stopped" {
+  set_time_limit(120s)
+  tab = fresh_page()
+  hold_for(tab, "z", 1s)
+  wait(1s)
+  hold_for(tab, "z c", 1s)
+  toggle(tab, ["Bass branch"])
+  replay(tab)
+  expect shortfalls(tab)[1] == 71
+  tab.click("Play these notes again")
+  wait(4400ms)
+  tab.click("Stop the roll")
+  expect shortfalls(tab)[1] == 0
+  keep(tab, "Pair")
+  expect keeping(tab) == "It's in My rolls, as “Pair”."
+  expect listed(tab) == ["Pair | 100% | Bass branch"]
+}
+
+test "a page that was kept under two names has a new best for each, and says what each didn't need" {
+  set_time_limit(120s)
+  tab = ready_to_better()
+  keep(tab, "Copy")
+  replay(tab)
+  wait_for_trial()
+  expect new_bests(tab) == [
+    "A new best for “Triad”. It didn't need the Aft run.",
+    "A new best for “Copy”. It didn't need the Aft run.",
+  ]
+}

@@ -82,3 +82,13 @@ test "a roll of 89.8 seconds isn't too long for its own page, whose replay can b
   expect new_bests(tab) == ["A new best for “Long”."]
   expect listed(tab) == ["Long | 100% | No wide pipes"]
 }
+
+test "a performance that goes past both limits is refused for its length" {
+  set_time_limit(180s)
+  tab = fresh_page()
+  tab.press("]")
+  wait(62s)
+  hold_for(tab, "]", 90s)
+  read_log_after(tab, 0s)
+  expect excuses(tab) == "A performance of over 90 seconds was too long for this roll to be kept."
+}

@@ -1,6 +1,6 @@
 import test_tabs { css, open_tab, role, wait }
 import ../audio/web_audio { Speakers }
-import ../helpers { FakeSpeakers, gauge, hold_for, keys_down, numbers }
+import ../helpers { FakeSpeakers, blame, fresh_page, gauge, hold_for, keys_down, numbers }
 import ../rules/notes { Note }
 import ../rules/organ { Organ }
 
@@ -210,4 +210,13 @@ test "when only the pipes can be at fault, the remedy is one that eases them" (o
   for _ in 0..10 { log.record(organ.tick(open)) }
   expect organ.boiler.pressure() >= 750
   expect log.worst_fault() is none or remedy(log.worst_fault()).contains("thin the chords")
+}
+
+test "shortfalls are counted in whole units, so a chord's bottleneck can depend on its length" {
+  (is_tapped, found) = each((true, "Midship run: 9 of 13"), (false, "Main: 124 of 217"))
+  tab = fresh_page()
+  hold_for(tab, "z r ]", if is_tapped { 0s } else { 1s })
+  wait(200ms)
+  tab.press("shift+l")
+  expect blame(tab) == found
 }

@@ -455,3 +455,13 @@ test "the silence after the last note changes nothing that's kept, replayed or c
   expect recital.page.to_piece() == at_once
   expect (recital.page.to_keep() is not none) == (length <= 9000 and longest_rest <= 6000)
 }
+
+test "an organ that waits with its cocks open offers two thirds of its 85 psi" {
+  var recital = Recital(), organ = Organ()
+  recital.attend(edit organ, :drain)
+  for _ in 0..200 { _ = recital.tick(edit organ, [0, 4, 7]) }
+  recital.finish()
+  pass(edit recital, edit organ, [:pause(1000)])
+  recital.play_again(edit organ)
+  for _ in 0..300 { expect recital.tick(edit organ, []).supply == 566 }
+}
