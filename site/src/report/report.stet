@@ -3,8 +3,8 @@ import icons { Icon }
 import widgets/dialog { Dialog }
 import ../rack/naming { Naming }
 import ../rules/log { Logbook, Overrun, kept_ticks, longest_repeated_silence }
+import ../rules/log_page { LogPage }
 import ../rules/pipes { Pipe, Refit, most_wide_pipes }
-import ../rules/recital { LogPage }
 import ../rules/refusal { Refusal }
 import ../rules/units { ticks_per_second }
 import ../rules/verdict { Verdict }

@@ -1,6 +1,7 @@
+import ./log_page { LogPage }
 import ./notes { Note }
 import ./organ { Chore, Organ }
-import ./recital { LogPage, Recital }
+import ./recital { Recital }
 import ./roll_file
 
 // A chore, and then some keys that are held.

@@ -1,5 +1,5 @@
 import ./bottleneck { Shortfalls }
-import ./log { Chord, Stroke }
+import ./log { Chord, Overrun, Stroke }
 import ./verdict { Verdict }
 
 // Each of these is played for up to a quarter of a second. With no notes it's a rest.
