@@ -75,7 +75,7 @@ pub view Report() {
       </div>
       <footer>
         <p class="spare">{spare_bore(session.organ.refit)}</p>
-        <Keep obstacle={@page.why_not_kept()}/>
+        <Keep obstacle={@page.overrun()}/>
         <button class="primary" on.click={session.play_again()}>
           <Icon name={icons.rotate_ccw}/>
           if @page.is_cut_short() { "Play all the notes again" } else { "Play these notes again" }
@@ -150,10 +150,10 @@ view Tuning(page: LogPage) {
     <h3>
       <b>"{page.logbook.percent_judged(:in_tune)}%"</b>
       " in tune"
-      if page.best_to_beat() is some(best) {
-        <small>" (best {best}%)"</small>
-      } else if page.score_to_beat() is some(score) {
-        <small>" ({score}% last time)"</small>
+      match page.score_to_beat() {
+        some(:best(score)) => <small>" (best {score}%)"</small>
+        some(:last_time(score)) => <small>" ({score}% last time)"</small>
+        none => {}
       }
     </h3>
     for judged in page.judged key judged.id {

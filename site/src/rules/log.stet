@@ -59,6 +59,9 @@ pub fn Logbook.new() -> Logbook { Logbook {} }
 
 pub fn Logbook.is_empty(self) -> Bool { @ticks == 0 }
 
+// Whether the latest tick came too far into a silence to be counted.
+pub fn Logbook.is_clock_stopped(self) -> Bool { @ticks_of_rest > longest_rest_ticks }
+
 pub fn Logbook.record(edit self, tick: Tick) {
   claim every pipe: Pipe {
     @shortfalls.of_pipe(pipe) == old @shortfalls.of_pipe(pipe) + tick.flow.shortfalls[Int(pipe)]
@@ -135,7 +138,7 @@ pub fn Logbook.record(edit self, tick: Tick) {
   }
 
   @ticks_of_rest = if open.is_empty() { @ticks_of_rest + 1 } else { 0 }
-  if @ticks_of_rest <= longest_rest_ticks { @advance_clock(tick.supply) }
+  if not @is_clock_stopped() { @advance_clock(tick.supply) }
   if not open.is_empty() { @length = @ticks }
 }
 

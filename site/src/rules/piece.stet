@@ -1,19 +1,23 @@
-// What's put on the organ to be played.
+// What's put on the organ to be played, and on what terms.
+import ./history { History }
 import ./log { Overrun }
 import ./performance { Playing, RollId }
 import ./roll { Roll }
 
-// A tune from the shelf, or the replay of an earlier page or a kept roll. A replay can be compared
-// with last time only if the organ goes through all that it did then. If the page overran what's
-// kept, its replay has only the notes.
-pub type Origin = shelf | last_time(Playing) | overrun(Overrun)
+pub data Piece { title: Text, roll: Roll, origin: Origin }
 
-// `counts_for` is the kept rolls that a playing of it could better, and `racked_as` is the one that
-// it was taken from the rack as.
-pub data Piece {
-  title: Text,
-  roll: Roll,
-  origin: Origin,
-  counts_for: List<RollId> = [],
-  racked_as: RollId? = none,
+// A tune from the shelf is played on the organ as it is. So is the replay of a page that overran
+// what the log keeps, which has only the notes. Every other replay is a rematch.
+pub type Origin = shelf | overrun(Overrun) | rematch(Rematch)
+
+// A replay that takes the organ through all that it did in the `earlier` playing, so that their
+// scores can be compared. `rolls` is every kept roll that it could better.
+pub data Rematch { earlier: Playing, rival: Rival, rolls: List<RollId> }
+
+// The earlier playing is a page of the log, or the best of a roll that was taken from the rack.
+pub type Rival = last_time | best_of(RollId)
+
+// It's none if the piece is played on the organ as it is.
+pub fn Piece.history(self) -> read History? {
+  if @origin is :rematch(rematch) { rematch.earlier.history } else { none }
 }

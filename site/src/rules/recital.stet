@@ -6,7 +6,7 @@ import ./log_page { LogPage, own_title }
 import ./notes { Note }
 import ./organ { Chore, Organ, Tick }
 import ./performance { Judged, KeptRoll, Performance, Playing, RollId }
-import ./piece { Piece }
+import ./piece { Piece, Rematch }
 import ./pipes { Pipe, Refit }
 import ./roll { Roll, leader_ticks }
 import ./tunes { Tune }
@@ -22,7 +22,11 @@ pub type Recital {
   is_organ_waiting: Bool = false,
 }
   // The organ waits only for the first note of a replay that put it back.
-  claim if @is_organ_waiting { @is_page_finished and @piece?.origin is some(:last_time(_)) }
+  claim if @is_organ_waiting { @is_page_finished and @piece?.origin is some(:rematch(_)) }
+  // A replay's page has its title, and no other page has a replay.
+  claim if @page.replay is some(replay) {
+    replay.piece.title == @page.title and replay.piece.origin is :rematch(_) | :overrun(_)
+  }
 
 // Nothing that's played winds the books back or changes which pipes are wide.
 spec fn keeps_books_and_pipes(before: Organ, after: Organ) -> Bool {
@@ -44,28 +48,28 @@ pub fn Recital.play_again(edit self, edit organ: Organ) {
   // A replay that was stopped early is started over. Any other page is played from its own start,
   // with its own score to beat, unless it overran.
   claim @piece is some(piece) and match @page.replay {
-    some(replay) if not replay.is_whole => piece
-      == Piece { ..replay.piece, counts_for: replay.piece.counts_for + @page.kept_as }
+    some(replay) if not replay.is_whole => starts_over(replay.piece, piece, @page.kept_as)
     else => match piece.origin {
       :shelf => false
       :overrun(overrun) => @page.logbook.overrun() == overrun
-      :last_time(last_time) => @page.logbook.overrun() is none
-        and last_time.history.start == @page.history.start
-        and last_time.score == @page.logbook.percent_judged(:in_tune)
+      :rematch(rematch) => @page.logbook.overrun() is none
+        and rematch.rival == :last_time
+        and rematch.earlier.history.start == @page.history.start
+        and rematch.earlier.score == @page.logbook.percent_judged(:in_tune)
     }
   }
 
   // It's just what would be kept, which has the page's own pipes unless it's started over.
-  claim if @piece is some(Piece { roll, origin: :last_time(playing), .. }) {
-    @page.to_keep() == Performance { roll, playing }
-      and (@page.is_cut_short() or playing.refit == @page.refit)
+  claim if @piece is some(Piece { roll, origin: :rematch(rematch), .. }) {
+    @page.to_keep() == Performance { roll, playing: rematch.earlier }
+      and (@page.is_cut_short() or rematch.earlier.refit == @page.refit)
   } else {
     @page.to_keep() is none
   }
 
   // With a score to beat, the organ is put back and waits. Without one it's left alone.
-  claim if @piece?.origin is some(:last_time(last_time)) {
-    organ.condition() == last_time.history.start and @is_organ_waiting
+  claim if @piece?.origin is some(:rematch(rematch)) {
+    organ.condition() == rematch.earlier.history.start and @is_organ_waiting
   } else {
     identical(organ, old organ)
   }
@@ -73,21 +77,28 @@ pub fn Recital.play_again(edit self, edit organ: Organ) {
   @replay(edit organ, @page.to_piece())
 }
 
+// It's the same piece, and can also better the rolls that were kept meanwhile.
+spec fn starts_over(stopped: Piece, next: Piece, kept: [RollId]) -> Bool {
+  :rematch(before) = stopped.origin else return next == stopped
+  next.title == stopped.title
+    and next.roll == stopped.roll
+    and next.origin is :rematch(after)
+    and after.earlier == before.earlier
+    and after.rival == before.rival
+    and after.rolls == before.rolls + kept
+}
+
 pub fn Recital.play_kept(edit self, edit organ: Organ, kept: KeptRoll) {
   claim identical(@page, old @page) and keeps_books_and_pipes(old organ, organ)
   claim organ.condition() == kept.best.playing.history.start and @is_organ_waiting
   claim @piece is some(piece)
     and piece.roll == kept.best.roll
-    and piece.origin == :last_time(kept.best.playing)
-    and piece.counts_for == [kept.id]
+    and piece.origin is :rematch(rematch)
+    and rematch.earlier == kept.best.playing
+    and rematch.rolls == [kept.id]
 
-  @replay(edit organ, Piece {
-    title: kept.name,
-    roll: kept.best.roll,
-    origin: :last_time(kept.best.playing),
-    counts_for: [kept.id],
-    racked_as: kept.id,
-  })
+  rematch = Rematch { earlier: kept.best.playing, rival: :best_of(kept.id), rolls: [kept.id] }
+  @replay(edit organ, Piece { title: kept.name, roll: kept.best.roll, origin: :rematch(rematch) })
 }
 
 pub fn Recital.note_kept(edit self, id: RollId) { @page.kept_as.push(id) }
@@ -107,22 +118,22 @@ pub fn rehearse(roll: Roll, history: History, refit: Refit) -> Int {
 
 // Plays the roll on a spare organ, by the same code as any replay.
 pub fn rehearsal_log(roll: Roll, history: History, refit: Refit) -> Logbook {
-  playing = Playing { history, refit, score: 0 }
+  rematch = Rematch { earlier: Playing { history, refit, score: 0 }, rival: :last_time, rolls: [] }
   var recital = Recital(), organ = Organ()
   organ.fit(refit)
-  recital.replay(edit organ, Piece { title: own_title, roll, origin: :last_time(playing) })
+  recital.replay(edit organ, Piece { title: own_title, roll, origin: :rematch(rematch) })
   while not recital.has_roll_run_out() { _ = recital.tick(edit organ, []) }
   recital.page.logbook
 }
 
 fn Recital.replay(edit self, edit organ: Organ, take piece: Piece) {
-  if piece.origin is :last_time(last_time) { organ.put_back(last_time.history.start) }
+  if piece.history() is some(history) { organ.put_back(history.start) }
   @play(piece)
 }
 
 fn Recital.play(edit self, take piece: Piece) {
   @is_page_finished = true
-  @is_organ_waiting = piece.origin is :last_time(_)
+  @is_organ_waiting = piece.history() is not none
   @piece = piece
   @position = 0
 }
@@ -144,14 +155,14 @@ pub fn Recital.attend(edit self, edit organ: Organ, chore: Chore) {
 
   if not organ.attend(chore) { return }
   @is_organ_waiting = false
-  if not @is_page_finished { @page.history.add_chore(@page.logbook.ticks, chore) }
+  if not @is_page_finished { @page.add_chore(chore) }
 }
 
 // Takes the organ through whatever came just before this tick of the performance that's being
 // replayed.
 fn Recital.repeat_history(edit self, edit organ: Organ) {
-  some(Piece { origin: :last_time(last_time), .. }) = @piece else return
-  for event in last_time.history.due(@position - leader_ticks) {
+  history = @piece?.history() else return
+  for event in history.due(@position - leader_ticks) {
     match event {
       :chore(chore) => @attend(edit organ, chore)
       :unheard(ticks) => @pass_unheard(edit organ, ticks)
@@ -162,7 +173,7 @@ fn Recital.repeat_history(edit self, edit organ: Organ) {
 // Every valve is shut for these ticks, even one that the player is holding.
 fn Recital.pass_unheard(edit self, edit organ: Organ, ticks: Size) {
   for _ in 0..ticks { _ = organ.tick([]) }
-  @page.history.add_unheard(@page.logbook.ticks, ticks)
+  @page.add_unheard(ticks)
 }
 
 pub fn Recital.has_roll_run_out(self) -> Bool {
@@ -223,13 +234,7 @@ pub fn Recital.tick(edit self, edit organ: Organ, held: [Note]) -> Tick {
   prove if open.first() is some(note) { tick.voices[note] != :shut }
   if @piece is not none { @position += 1 }
   if @is_page_finished { return tick }
-  clock = @page.logbook.ticks
-  @page.logbook.record(tick)
-  if @page.logbook.ticks == clock { @page.history.add_unheard(clock, 1) }
-  if edit @page.replay is some(replay) {
-    replay.is_whole = replay.piece.roll.holes.all(hole => hole.end <= @position)
-    if held.any(note => not punched.has(note)) { replay.is_joined = true }
-  }
-
+  @page.record(tick)
+  @page.follow_replay(@position, held.any(note => not punched.has(note)))
   tick
 }

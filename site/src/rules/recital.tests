@@ -84,7 +84,8 @@ test "a replay is compared with last time just when the very same notes were hea
   limit = performed.size - Int(ticks_early)
   along_at = limit - Int(along_ticks_earlier)
   heard = replay(edit recital, edit organ, limit: limit, along: along, along_at: along_at)
-  expect recital.page.score_to_beat() == if heard == performed { some(score) } else { none }
+  expect recital.page.score_to_beat()
+    == if heard == performed { some(:last_time(score)) } else { none }
 }
 
 test "a replay that's stopped and then heard in full is compared with the first performance" {
@@ -94,7 +95,7 @@ test "a replay that's stopped and then heard in full is compared with the first 
 
   // G4 sags for its five ticks, and the other 25 of the 30 are in tune.
   expect replay(edit recital, edit organ, along: [28], along_at: 310) == performed
-  expect recital.page.score_to_beat() == 83
+  expect recital.page.score_to_beat() == :last_time(83)
 }
 
 // Whatever can happen to the organ while no key is down.
@@ -267,7 +268,7 @@ test "her own stoke can crowd out a repeated one, and is then the one that's rep
   hold_and_stoke(edit recital, edit organ, [40, 150])
   score = recital.page.logbook.percent_judged(:in_tune)
   expect door_openings(edit recital, edit organ, stoking: [320]) == [320, 450]
-  expect recital.page.score_to_beat() == score
+  expect recital.page.score_to_beat() == :last_time(score)
   expect door_openings(edit recital, edit organ) == [320, 450]
 }
 
@@ -328,7 +329,7 @@ test "a performance that overran is replayed on the organ as it is, with no chor
 
   // It's the same after a replay that was stopped early.
   for limit in [301, 10_000] {
-    expect recital.page.to_keep() is none and recital.page.why_not_kept() == overrun
+    expect recital.page.to_keep() is none and recital.page.overrun() == overrun
     var running = copy organ
     for open in replay(edit recital, edit organ, limit: limit) { _ = running.tick(open) }
     if limit > 301 {
@@ -421,7 +422,7 @@ test "a roll that only just fits can be bettered, by its playing or by the repla
   organ.toggle_width(:bass)
   recital.play_kept(edit organ, kept)
   while not recital.has_roll_run_out() { _ = recital.tick(edit organ, []) }
-  expect recital.page.why_not_kept() is none and recital.page.rolls_heard() == ["a"]
+  expect recital.page.overrun() is none and recital.page.rolls_heard() == ["a"]
   best = Performance { roll: kept.best.roll, playing: recital.page.playing() }
   expect best.is_repeatable() and is_true_to_its_score(best)
 
