@@ -2,7 +2,7 @@
 import ./bottleneck { Shortfalls }
 import ./performance { Performance }
 import ./pipes { Pipe, Refit }
-import ./recital { rehearsal_log, rehearse }
+import ./trial
 
 // The wide pipes that have no shortfall, in the order of the log's table.
 pub fn idle(refit: Refit, shortfalls: Shortfalls) -> List<Pipe> {
@@ -16,7 +16,7 @@ pub fn idle(refit: Refit, shortfalls: Shortfalls) -> List<Pipe> {
 // The pipes to leave off. One may have no shortfall only because it's wide, so the roll is tried
 // without it. `logged` is none if the log's page has only part of the performance.
 pub fn unneeded(played: Performance, logged: Shortfalls?) -> List<Pipe> {
-  spec all_idle = idle(played.playing.refit, logged else shortfalls_of(played))
+  spec all_idle = idle(played.playing.refit, logged else trial.logbook(played).shortfalls)
 
   // Only idle pipes go. They all do if the score allows, and otherwise one does if any can.
   claim every pipe in result { all_idle.has(pipe) }
@@ -26,21 +26,15 @@ pub fn unneeded(played: Performance, logged: Shortfalls?) -> List<Pipe> {
   }
 
   // What's then listed gives exactly its listed score on its listed pipes.
-  claim result.is_empty()
-    or (played.without(result) is Performance { roll, playing }
-      and rehearse(roll, playing.history, playing.refit) == playing.score)
+  spec listed = played.without(result)
+  claim result.is_empty() or trial.score(listed) == listed.playing.score
 
-  pipes = idle(played.playing.refit, logged else shortfalls_of(played))
+  pipes = idle(played.playing.refit, logged else trial.logbook(played).shortfalls)
   if pipes.is_empty() or can_spare(played, pipes) { return pipes }
   if pipes.size == 1 { return [] }
   if pipes.first_where(pipe => can_spare(played, [pipe])) is some(spare) { [spare] } else { [] }
 }
 
-fn shortfalls_of(played: Performance) -> Shortfalls {
-  rehearsal_log(played.roll, played.playing.history, played.playing.refit).shortfalls
-}
-
 fn can_spare(played: Performance, pipes: [Pipe]) -> Bool {
-  Performance { roll, playing } = played
-  rehearse(roll, playing.history, playing.refit.without(pipes)) == playing.score
+  trial.score(played.without(pipes)) == played.playing.score
 }

@@ -6,7 +6,7 @@ import ./performance { Judged, Performance, Playing, RollId }
 import ./piece { Origin, Piece, Rematch }
 import ./pipes { Refit }
 
-pub const own_title = "Your own playing"
+const own_title = "Your own playing"
 
 // A replay is whole once its last note has been heard to the end. It's joined once the player has
 // opened a valve that the roll didn't.

@@ -7,8 +7,9 @@ import ./roll { Roll }
 pub data Piece { title: Text, roll: Roll, origin: Origin }
 
 // A tune from the shelf is played on the organ as it is. So is the replay of a page that overran
-// what the log keeps, which has only the notes. Every other replay is a rematch.
-pub type Origin = shelf | overrun(Overrun) | rematch(Rematch)
+// what the log keeps, which has only the notes. Every other replay is a rematch. A trial is played
+// like one, but on a spare organ, and is compared with nothing.
+pub type Origin = shelf | overrun(Overrun) | rematch(Rematch) | trial(History)
 
 // A replay that takes the organ through all that it did in the `earlier` playing, so that their
 // scores can be compared. `rolls` is every kept roll that it could better.
@@ -19,5 +20,9 @@ pub type Rival = last_time | best_of(RollId)
 
 // It's none if the piece is played on the organ as it is.
 pub fn Piece.history(self) -> read History? {
-  if @origin is :rematch(rematch) { rematch.earlier.history } else { none }
+  match @origin {
+    :shelf | :overrun(_) => none
+    :rematch(rematch) => rematch.earlier.history
+    :trial(history) => history
+  }
 }

@@ -1,14 +1,12 @@
 // Plays the organ and any roll that's on it, and turns the log's pages.
 import ./boiler { keeps_books }
-import ./history { History }
-import ./log { Logbook }
-import ./log_page { LogPage, own_title }
+import ./log_page { LogPage }
 import ./notes { Note }
 import ./organ { Chore, Organ, Tick }
-import ./performance { Judged, KeptRoll, Performance, Playing, RollId }
+import ./performance { Judged, KeptRoll, Performance, RollId }
 import ./piece { Piece, Rematch }
-import ./pipes { Pipe, Refit }
-import ./roll { Roll, leader_ticks }
+import ./pipes { Pipe }
+import ./roll { leader_ticks }
 import ./tunes { Tune }
 
 // A page is finished when it's read or a roll starts, and only the next note replaces it.
@@ -22,7 +20,7 @@ pub type Recital {
   is_organ_waiting: Bool = false,
 }
   // The organ waits only for the first note of a replay that put it back.
-  claim if @is_organ_waiting { @is_page_finished and @piece?.origin is some(:rematch(_)) }
+  claim if @is_organ_waiting { @is_page_finished and @piece?.history() is not none }
   // A replay's page has its title, and no other page has a replay.
   claim if @page.replay is some(replay) {
     replay.piece.title == @page.title and replay.piece.origin is :rematch(_) | :overrun(_)
@@ -50,7 +48,7 @@ pub fn Recital.play_again(edit self, edit organ: Organ) {
   claim @piece is some(piece) and match @page.replay {
     some(replay) if not replay.is_whole => starts_over(replay.piece, piece, @page.kept_as)
     else => match piece.origin {
-      :shelf => false
+      :shelf | :trial(_) => false
       :overrun(overrun) => @page.logbook.overrun() == overrun
       :rematch(rematch) => @page.logbook.overrun() is none
         and rematch.rival == :last_time
@@ -111,22 +109,7 @@ pub fn Recital.note_left_off(edit self, judged: Judged, pipes: [Pipe]) {
   if @page.judged.find(judged) is some(index) { @page.judged[index].left_off = pipes }
 }
 
-// The score that a roll really gives on these pipes, left alone.
-pub fn rehearse(roll: Roll, history: History, refit: Refit) -> Int {
-  rehearsal_log(roll, history, refit).percent_judged(:in_tune)
-}
-
-// Plays the roll on a spare organ, by the same code as any replay.
-pub fn rehearsal_log(roll: Roll, history: History, refit: Refit) -> Logbook {
-  rematch = Rematch { earlier: Playing { history, refit, score: 0 }, rival: :last_time, rolls: [] }
-  var recital = Recital(), organ = Organ()
-  organ.fit(refit)
-  recital.replay(edit organ, Piece { title: own_title, roll, origin: :rematch(rematch) })
-  while not recital.has_roll_run_out() { _ = recital.tick(edit organ, []) }
-  recital.page.logbook
-}
-
-fn Recital.replay(edit self, edit organ: Organ, take piece: Piece) {
+pub fn Recital.replay(edit self, edit organ: Organ, take piece: Piece) {
   if piece.history() is some(history) { organ.put_back(history.start) }
   @play(piece)
 }
@@ -211,7 +194,7 @@ pub fn Recital.tick(edit self, edit organ: Organ, held: [Note]) -> Tick {
     or @page.refit == if old @is_page_finished { old organ.refit } else { old @page.refit }
 
   // A replay's page keeps the piece that it's repeating, in case it's stopped early.
-  spec replaying = if (old @piece)?.origin is some(:shelf) { none } else { old @piece }
+  spec replaying = if (old @piece)?.origin is some(:shelf | :trial(_)) { none } else { old @piece }
   claim @is_page_finished
     or @page.replay?.piece
       == if old @is_page_finished { replaying } else { old @page.replay?.piece }

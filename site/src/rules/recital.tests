@@ -1,5 +1,7 @@
 import ./bottleneck { Shortfalls }
 import ./log { Chord, Overrun, Stroke }
+import ./pipes { Refit }
+import ./trial
 import ./verdict { Verdict }
 
 // Each of these is played for up to a quarter of a second. With no notes it's a rest.
@@ -342,8 +344,7 @@ test "a performance that overran is replayed on the organ as it is, with no chor
 }
 
 fn is_true_to_its_score(performance: Performance) -> Bool {
-  Performance { roll, playing } = performance
-  rehearse(roll, playing.history, playing.refit) == playing.score
+  trial.score(performance) == performance.playing.score
 }
 
 test "a page is kept with the pipes that it was played on, and gives its score again on them" (

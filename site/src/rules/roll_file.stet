@@ -7,9 +7,9 @@ import ./notes { Note }
 import ./organ { Condition }
 import ./performance { Performance, Playing }
 import ./pipes { Pipe, Refit }
-import ./recital { rehearse }
 import ./refusal { Refusal }
 import ./roll { Hole, Roll, joined, leader_ticks }
+import ./trial
 
 // Each note has the ticks of the log's clock at which it starts and ends.
 pub data RollFile {
@@ -86,8 +86,7 @@ pub fn write(name: Str, performance: Performance) -> Text {
 // Reads a file that could have come from anyone, and finds its score by playing it.
 pub fn open(text: Str) -> Opened {
   claim if succeeds {
-    result.performance is Performance { roll, playing }
-      and playing.score == rehearse(roll, playing.history, playing.refit)
+    result.performance.playing.score == trial.score(result.performance)
   }
 
   file = json.decode<RollFile>(text) catch error {
@@ -95,10 +94,7 @@ pub fn open(text: Str) -> Opened {
     fail if is_out_of_range { Refusal.beyond_organ } else { Refusal.not_a_roll }
   }
 
-  Performance { roll, playing } = file.performance()
-  score = rehearse(roll, playing.history, playing.refit)
-  Opened {
-    name: file.name,
-    performance: Performance { roll, playing: Playing { ..playing, score } },
-  }
+  var performance = file.performance()
+  performance.playing.score = trial.score(performance)
+  Opened { name: file.name, performance }
 }
