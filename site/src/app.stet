@@ -17,7 +17,7 @@ import ./stray_clicks
 with Speakers = WebAudio {}
 
 // Only the rack writes to the browser's storage, and it removes a roll only when she has said yes.
-claim never uses Storage.set except [saved.add, saved.judge, saved.leave_off, saved.remove]
+claim never uses Storage.set except [saved.add, saved.try_to_better, saved.leave_off, saved.remove]
 claim before saved.remove(_) { dialog.confirm returned true }
 
 fn key_down(event: KeyEvent) {

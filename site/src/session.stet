@@ -4,7 +4,7 @@ import worker
 import ./rack/saved
 import ./rules/bottleneck { Shortfalls }
 import ./rules/hands { Finger, Hands }
-import ./rules/idle_pipes { idle, unneeded }
+import ./rules/idle_pipes { idle, to_leave_off }
 import ./rules/notes { Note }
 import ./rules/organ { Organ, Tick }
 import ./rules/performance { KeptRoll, Performance }
@@ -70,11 +70,11 @@ pub fn keep_page(typed: Str) -> Kept {
   if may_have_idle_pipes(played, logged) {
     // She shouldn't have to wait for a refusal.
     _ = saved.load().admit(typed)
-    left_off = await find_unneeded(played, logged)
+    left_off = await choose_left_off(played, logged)
   }
 
   kept = saved.add(page.uuid(), typed, played.without(left_off))
-  @recital.note_kept(kept.id)
+  @recital.add_kept(kept.id)
   Kept { name: kept.name, left_off }
 }
 
@@ -84,8 +84,8 @@ fn may_have_idle_pipes(played: Performance, logged: Shortfalls?) -> Bool {
 }
 
 // Trying a long roll takes seconds, so it's done on another thread if there is one.
-fn find_unneeded(played: Performance, logged: Shortfalls?) -> List<Pipe> {
-  await worker.run(() => unneeded(played, logged)) else unneeded(played, logged)
+fn choose_left_off(played: Performance, logged: Shortfalls?) -> List<Pipe> {
+  await worker.run(() => to_leave_off(played, logged)) else to_leave_off(played, logged)
 }
 
 // A roll that's stopped before its first note leaves nothing new to read.
@@ -103,12 +103,15 @@ pub fn open_rack() {
   show(:rack)
 }
 
-// A playing is judged once, as its page ends, since until then a note could still be added.
+// A playing is offered as a best once, as its page ends, since until then a note could still be
+// added.
 fn finish_page() {
   ids = if @recital.is_page_finished { [] } else { @recital.page.rolls_heard() }
   @recital.finish()
   for id in ids {
-    if saved.judge(id, @recital.page.playing()) is some(judged) { @recital.note_judged(judged) }
+    if saved.try_to_better(id, @recital.page.playing()) is some(attempt) {
+      @recital.add_attempt(attempt)
+    }
   }
 
   if not ids.is_empty() { trim_new_bests() }
@@ -119,17 +122,17 @@ fn finish_page() {
 action trim_new_bests() {
   overlap if running
 
-  new_bests = @recital.page.judged.filter(judged => judged.outcome == :new_best)
+  new_bests = @recital.page.attempts.filter(attempt => attempt.outcome == :new_best)
   if new_bests.is_empty() { return }
   roll = @recital.page.replay?.piece.roll else panic("only a replay can be a new best")
   played = Performance { roll, playing: @recital.page.playing() }
   logged = @recital.page.logbook.shortfalls
   if not may_have_idle_pipes(played, logged) { return }
-  left_off = await find_unneeded(played, logged)
+  left_off = await choose_left_off(played, logged)
   if left_off.is_empty() { return }
-  for judged in new_bests {
-    if not saved.leave_off(judged.id, played.playing, left_off) { continue }
-    @recital.note_left_off(judged, left_off)
+  for attempt in new_bests {
+    if not saved.leave_off(attempt.id, played.playing, left_off) { continue }
+    @recital.set_left_off(attempt, left_off)
     @bests_trimmed += 1
   }
 }

@@ -96,7 +96,7 @@ test "a playing is judged however it ends after its last note, unless a note is 
   is_bettered = ending != "C5"
   expect listed(tab)[0].contains("100%") == is_bettered
 
-  // Reading the page again doesn't judge it again.
+  // Reading the page again doesn't offer it as a best again.
   toggle(tab, [])
   expect new_bests(tab).size == Int(is_bettered)
 }

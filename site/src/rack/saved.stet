@@ -4,7 +4,7 @@ import crc { crc32 }
 import json { Json, RawJson }
 import page
 import ../rules/editions { Edition, as_kept, listed, superseded }
-import ../rules/performance { Judged, KeptRoll, Performance, Playing, RollId }
+import ../rules/performance { Attempt, KeptRoll, Performance, Playing, RollId }
 import ../rules/pipes { Pipe }
 import ../rules/rack { Rack }
 import ../rules/refusal { Refusal }
@@ -42,7 +42,7 @@ pub fn add(id: RollId, typed: Str, best: Performance) -> KeptRoll {
 }
 
 // Saves the playing if it beats the roll's best. It's none if the roll has gone.
-pub fn judge(id: RollId, playing: Playing) -> Judged? {
+pub fn try_to_better(id: RollId, playing: Playing) -> Attempt? {
   // It erases only lesser bests of this roll, and only once the new one has been saved.
   claim before erase(erased, edition) {
     erased == id and 0 < edition < playing.score and write returned _
@@ -55,11 +55,11 @@ pub fn judge(id: RollId, playing: Playing) -> Judged? {
   all = saved_editions()
   saved = try all.get(id)
   roll = try read(id, try listed(saved))
-  judged = Judged { id, name: roll.name, best: roll.best.playing.score, outcome: :no_better }
-  bettered = roll.bettered_by(playing) else return judged
-  write(bettered, playing.score) catch _ { return Judged { ..judged, outcome: :not_saved } }
+  attempt = Attempt { id, name: roll.name, best: roll.best.playing.score, outcome: :no_better }
+  bettered = roll.bettered_by(playing) else return attempt
+  write(bettered, playing.score) catch _ { return Attempt { ..attempt, outcome: :not_saved } }
   for edition in superseded(saved, playing.score) { _ = erase(id, edition) }
-  Judged { ..judged, outcome: :new_best }
+  Attempt { ..attempt, outcome: :new_best }
 }
 
 // Saves a new best again without these pipes. Returns false if the browser won't, or if that

@@ -42,9 +42,9 @@ test "rolls are listed latest first, and a new best keeps its place and clears t
     _ = add(id, name, scoring(50))
   }
 
-  expect judge("a", scoring(60).playing)?.outcome == :new_best
-  expect judge("a", scoring(100).playing)
-    == Judged { id: "a", name: "Second", best: 60, outcome: :new_best }
+  expect try_to_better("a", scoring(60).playing)?.outcome == :new_best
+  expect try_to_better("a", scoring(100).playing)
+    == Attempt { id: "a", name: "Second", best: 60, outcome: :new_best }
   expect bests() == [("Third", 50), ("Second", 100), ("First", 50)]
   expect Storage.keys(area) == ["roll/a/0", "roll/a/100", "roll/b/0", "roll/c/0"]
   remove(["a"])
@@ -56,17 +56,17 @@ test "a tie, a worse playing, a removed roll and a refusal all change nothing" {
   with Storage = edit tab {
     _ = add("a", "Mine", scoring(50))
     for score in [50, 49] {
-      expect judge("a", scoring(score).playing)?.outcome == :no_better
+      expect try_to_better("a", scoring(score).playing)?.outcome == :no_better
     }
 
-    expect judge("gone", scoring(99).playing) is none
+    expect try_to_better("gone", scoring(99).playing) is none
     expect add("b", "MINE", scoring(1)) fails Refusal.rolls_name
   }
 
   expect tab.writes.size == 1
   with Storage = Tab { texts: tab.texts, is_full: true } {
     expect add("b", "Other", scoring(1)) fails Refusal.not_saved
-    expect judge("a", scoring(99).playing)?.outcome == :not_saved
+    expect try_to_better("a", scoring(99).playing)?.outcome == :not_saved
     expect remove(["a"]) fails Refusal.not_saved
     expect bests() == [("Mine", 50)]
   }
@@ -75,7 +75,7 @@ test "a tie, a worse playing, a removed roll and a refusal all change nothing" {
 test "pipes are left off a new best only while it's still the roll's best" with Storage = Tab {} {
   _ = add("a", "Mine", scoring(50))
   (first, second) = (scoring(60, wide: [:aft]).playing, scoring(70, wide: [:main, :aft]).playing)
-  for playing in [first, second] { _ = judge("a", playing) }
+  for playing in [first, second] { _ = try_to_better("a", playing) }
   expect not leave_off("a", first, [:aft])
   expect not leave_off("a", scoring(70, wide: [:main]).playing, [:main])
   expect load().rolls[0].best.playing == second
@@ -105,7 +105,7 @@ test "a saved roll that's damaged or forged is set aside, and is left as it is"
 
   _ = Storage.set(area, "roll/a/0", text)
   _ = add("b", "Sound", scoring(70))
-  expect judge("a", scoring(100).playing) is none
+  expect try_to_better("a", scoring(100).playing) is none
   expect bests() == [("Sound", 70)] and load().unreadable == ["a"]
   expect Storage.get(area, "roll/a/0") == text
 }
@@ -126,7 +126,7 @@ fn carry_out(deed: Deed, new_name: Str, edit model: Map<Text, Int>) {
     }
     :play(which, score) => if seen.get(which) is some(id) {
       playing = scoring(score, wide: [:aft]).playing
-      if judge(id, playing)?.outcome == :new_best { expect leave_off(id, playing, [:aft]) }
+      if try_to_better(id, playing)?.outcome == :new_best { expect leave_off(id, playing, [:aft]) }
       if edit model.get(id) is some(best) { best = max(best, score) }
     }
     :remove(which) => if seen.get(which) is some(id) {

@@ -41,7 +41,7 @@ fn spare_bore(refit: Refit) -> Text {
 }
 
 // This follows another sentence, if there's anything to say.
-fn not_needed(left_off: [Pipe]) -> Text {
+fn left_off_remark(left_off: [Pipe]) -> Text {
   if left_off.is_empty() { return "" }
   " It didn't need the {left_off.map(pipe => pipe.label).join(" or the ")}."
 }
@@ -111,7 +111,7 @@ view Keep(obstacle: Overrun?) {
     if obstacle is some(overrun) {
       "{excess(overrun)} was too long for this roll to be kept."
     } else if @kept is some(kept) {
-      "It's in My rolls, as “{kept.name}”.{not_needed(kept.left_off)}"
+      "It's in My rolls, as “{kept.name}”.{left_off_remark(kept.left_off)}"
     }
   </p>
   <button disabled={obstacle is not none} on.click={(@is_naming, @refusal) = (true, none)}>
@@ -156,14 +156,14 @@ view Tuning(page: LogPage) {
         none => {}
       }
     </h3>
-    for judged in page.judged key judged.id {
-      match judged.outcome {
+    for attempt in page.attempts key attempt.id {
+      match attempt.outcome {
         :no_better => {}
         :new_best => <p class="new-best">
-          <b>"A new best"</b> " for “{judged.name}”.{not_needed(judged.left_off)}"
+          <b>"A new best"</b> " for “{attempt.name}”.{left_off_remark(attempt.left_off)}"
         </p>
         :not_saved => <p class="new-best" role="alert">
-          "That beat the best for “{judged.name}”, but this browser wouldn't save it."
+          "That beat the best for “{attempt.name}”, but this browser wouldn't save it."
         </p>
       }
     }

@@ -15,14 +15,14 @@ pub fn idle(refit: Refit, shortfalls: Shortfalls) -> List<Pipe> {
 
 // The pipes to leave off. One may have no shortfall only because it's wide, so the roll is tried
 // without it. `logged` is none if the log's page has only part of the performance.
-pub fn unneeded(played: Performance, logged: Shortfalls?) -> List<Pipe> {
+pub fn to_leave_off(played: Performance, logged: Shortfalls?) -> List<Pipe> {
   spec all_idle = idle(played.playing.refit, logged else trial.logbook(played).shortfalls)
 
   // Only idle pipes go. They all do if the score allows, and otherwise one does if any can.
   claim every pipe in result { all_idle.has(pipe) }
-  claim if can_spare(played, all_idle) { result == all_idle }
+  claim if can_leave_off(played, all_idle) { result == all_idle }
   claim if result.is_empty() {
-    every pipe in all_idle { not can_spare(played, [pipe]) }
+    every pipe in all_idle { not can_leave_off(played, [pipe]) }
   }
 
   // What's then listed gives exactly its listed score on its listed pipes.
@@ -30,11 +30,11 @@ pub fn unneeded(played: Performance, logged: Shortfalls?) -> List<Pipe> {
   claim result.is_empty() or trial.score(listed) == listed.playing.score
 
   pipes = idle(played.playing.refit, logged else trial.logbook(played).shortfalls)
-  if pipes.is_empty() or can_spare(played, pipes) { return pipes }
+  if pipes.is_empty() or can_leave_off(played, pipes) { return pipes }
   if pipes.size == 1 { return [] }
-  if pipes.first_where(pipe => can_spare(played, [pipe])) is some(spare) { [spare] } else { [] }
+  if pipes.first_where(pipe => can_leave_off(played, [pipe])) is some(one) { [one] } else { [] }
 }
 
-fn can_spare(played: Performance, pipes: [Pipe]) -> Bool {
+fn can_leave_off(played: Performance, pipes: [Pipe]) -> Bool {
   trial.score(played.without(pipes)) == played.playing.score
 }

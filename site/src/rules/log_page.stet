@@ -2,7 +2,7 @@
 import ./history { History }
 import ./log { Logbook, Overrun }
 import ./organ { Chore, Organ, Tick }
-import ./performance { Judged, Performance, Playing, RollId }
+import ./performance { Attempt, Performance, Playing, RollId }
 import ./piece { Origin, Piece, Rematch }
 import ./pipes { Refit }
 
@@ -12,7 +12,7 @@ const own_title = "Your own playing"
 // opened a valve that the roll didn't.
 pub data Replay { piece: Piece, is_whole: Bool = false, is_joined: Bool = false }
 
-// `kept_as` is the rolls that were kept from this page, and `judged` is what this playing did for
+// `kept_as` is the rolls that were kept from this page, and `attempts` is what this playing did for
 // each roll that it was heard for.
 pub data LogPage {
   title: Text = own_title,
@@ -21,7 +21,7 @@ pub data LogPage {
   refit: Refit,
   replay: Replay? = none,
   kept_as: List<RollId> = [],
-  judged: List<Judged> = [],
+  attempts: List<Attempt> = [],
 }
 
 pub fn LogPage.new(piece: Piece?, organ: Organ) -> LogPage {
@@ -83,7 +83,7 @@ pub fn LogPage.score_to_beat(self) -> ScoreToBeat? {
   :best_of(id) = rematch.rival else return :last_time(rematch.earlier.score)
 
   // Another tab may have raised the roll's best since this playing began.
-  :best(@judged.first_where(judged => judged.id == id)?.best else rematch.earlier.score)
+  :best(@attempts.first_where(attempt => attempt.id == id)?.best else rematch.earlier.score)
 }
 
 // The kept rolls that this playing could better.

@@ -31,7 +31,7 @@ pub data KeptRoll { id: RollId, name: Text, added: u32 = 0, best: Performance }
 
 // What came of playing a roll's notes. `best` is its score before that, and `left_off` is the wide
 // pipes that a new best has been saved without.
-pub data Judged { id: RollId, name: Text, best: Int, outcome: Outcome, left_off: List<Pipe> = [] }
+pub data Attempt { id: RollId, name: Text, best: Int, outcome: Outcome, left_off: List<Pipe> = [] }
 pub type Outcome = no_better | new_best | not_saved
 
 // The roll as it would be with this playing of its notes, if that's better than its best.

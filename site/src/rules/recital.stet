@@ -3,7 +3,7 @@ import ./boiler { keeps_books }
 import ./log_page { LogPage }
 import ./notes { Note }
 import ./organ { Chore, Organ, Tick }
-import ./performance { Judged, KeptRoll, Performance, RollId }
+import ./performance { Attempt, KeptRoll, Performance, RollId }
 import ./piece { Piece, Rematch }
 import ./pipes { Pipe }
 import ./roll { leader_ticks }
@@ -99,14 +99,14 @@ pub fn Recital.play_kept(edit self, edit organ: Organ, kept: KeptRoll) {
   @replay(edit organ, Piece { title: kept.name, roll: kept.best.roll, origin: :rematch(rematch) })
 }
 
-pub fn Recital.note_kept(edit self, id: RollId) { @page.kept_as.push(id) }
-pub fn Recital.note_judged(edit self, judged: Judged) { @page.judged.push(judged) }
+pub fn Recital.add_kept(edit self, id: RollId) { @page.kept_as.push(id) }
+pub fn Recital.add_attempt(edit self, attempt: Attempt) { @page.attempts.push(attempt) }
 
-// This does nothing if the page that was judged has given way to another.
-pub fn Recital.note_left_off(edit self, judged: Judged, pipes: [Pipe]) {
-  claim identical(@page, LogPage { ..old @page, judged: @page.judged })
+// This does nothing if the page of that attempt has given way to another.
+pub fn Recital.set_left_off(edit self, attempt: Attempt, pipes: [Pipe]) {
+  claim identical(@page, LogPage { ..old @page, attempts: @page.attempts })
 
-  if @page.judged.find(judged) is some(index) { @page.judged[index].left_off = pipes }
+  if @page.attempts.find(attempt) is some(index) { @page.attempts[index].left_off = pipes }
 }
 
 pub fn Recital.replay(edit self, edit organ: Organ, take piece: Piece) {

@@ -397,7 +397,7 @@ test "a playing counts for a kept roll only if its notes were heard, and always 
   for number, sequel in [Sequel.keep] + sequels {
     match sequel {
       :keep => {
-        recital.note_kept("{number}")
+        recital.add_kept("{number}")
         kept["{number}"] = on_page
       }
       :play_afresh =>
