@@ -2,6 +2,7 @@
 import icons { Icon }
 import widgets/shortcuts { KeyCaps }
 import ./audio/speaker { Volume }
+import ./rack/listing
 import ./rolls { Rolls }
 import ./session
 
@@ -31,7 +32,7 @@ pub view Controls() {
     </div>
     <Rolls/>
     <div class="row end">
-      <button class="my-rolls" on.click={session.open_rack()}>
+      <button class="my-rolls" on.click={listing.open()}>
         <Icon name={icons.scroll}/>"My rolls"
       </button>
       <button class="primary" aria-label="Read the log" on.click={session.open_log()}>

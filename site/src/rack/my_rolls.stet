@@ -10,6 +10,7 @@ import ../rules/rack { most_rolls }
 import ../rules/refusal { Refusal }
 import ../rules/roll_file
 import ../session
+import ./listing
 import ./opener { Opener }
 import ./saved
 
@@ -32,24 +33,15 @@ fn row_of(roll: KeptRoll) -> RollRow {
 }
 
 pub view MyRolls() {
-  var rack = saved.load()
-  var trims_seen = session.bests_trimmed
   var refusal: Refusal? = none
-  live other_tabs = storage.watch(saved.key_prefix, on.outside_change: @rack = saved.load())
+  live other_tabs = storage.watch(saved.key_prefix, on.outside_change: listing.reload())
   live columns = [
     column("name", "Roll", sortable: false, cell_class: "wrap"),
     column("best", "Best", sortable: false, numeric: true),
     column("wide", "Wide pipes", sortable: false, cell_class: "wrap"),
     column("buttons", "", sortable: false, has_data: false),
   ]
-  live table = data_table.table(@rack.rolls.map(row_of), row => row.id, @columns)
-
-  task follow_trims {
-    restart on session.bests_trimmed
-
-    if @trims_seen != session.bests_trimmed { @rack = saved.load() }
-    @trims_seen = session.bests_trimmed
-  }
+  live table = data_table.table(listing.rack.rolls.map(row_of), row => row.id, @columns)
 
   action remove(ids: List<RollId>, what: Text) {
     skip if running
@@ -66,13 +58,13 @@ pub view MyRolls() {
     }
 
     saved.remove(ids) catch why { @refusal = why }
-    @rack = saved.load()
+    listing.reload()
   }
 
   <Dialog class="rack" aria-label="Your rack of rolls" on.close={session.close_overlay()}>
     <header>
       <hgroup>
-        <p>"{@rack.rolls.size} of {most_rolls} in your rack"</p>
+        <p>"{listing.rack.rolls.size} of {most_rolls} in your rack"</p>
         <h2>"My rolls"</h2>
       </hgroup>
       <button class="ghost icon" aria-label="Close" on.click={session.close_overlay()}>
@@ -80,24 +72,27 @@ pub view MyRolls() {
       </button>
     </header>
     <div class="toolbar">
-      <Opener refusal={edit @refusal} on.added={@rack = saved.load()}/>
+      <Opener refusal={edit @refusal}/>
       <p class="fitted" role="status">
         "On the organ now: " <b>{wide_pipes(session.organ.refit)}</b>
       </p>
     </div>
     if @refusal is some(why) { <p class="alert danger" role="alert">{why.sentence}</p> }
-    if not @rack.unreadable.is_empty() {
-      lost = @rack.unreadable.size.with_noun("saved roll", "saved rolls")
+    if not listing.rack.unreadable.is_empty() {
+      lost = listing.rack.unreadable.size.with_noun("saved roll", "saved rolls")
       <div class="unreadable">
         <p class="danger" role="alert">"{lost} can't be read."</p>
-        <button class="ghost" on.click={remove(@rack.unreadable, "{lost} that can't be read")}>
+        <button
+          class="ghost"
+          on.click={remove(listing.rack.unreadable, "{lost} that can't be read")}
+        >
           "Remove what can't be read"
         </button>
       </div>
     }
-    if @rack.rolls.is_empty() {
+    if listing.rack.rolls.is_empty() {
       <p class="hint">
-        if @rack.unreadable.is_empty() { "Your rack is empty. " }
+        if listing.rack.unreadable.is_empty() { "Your rack is empty. " }
         "Play something, read the log and press “Keep this roll”, or open a roll from a friend."
       </p>
     } else {
@@ -105,7 +100,7 @@ pub view MyRolls() {
         view cell(row, field) {
           if field != "buttons" {
             <span class="fact">"{@table.cell_text(row, field)}"</span>
-          } else if @rack.rolls.first_where(roll => roll.id == row.id) is some(roll) {
+          } else if listing.rack.rolls.first_where(roll => roll.id == row.id) is some(roll) {
             <Buttons roll={roll} on.remove={remove([roll.id], "“{roll.name}”")}/>
           }
         }

@@ -6,6 +6,7 @@ import worker
 import ../rules/performance { Performance }
 import ../rules/refusal { Refusal }
 import ../rules/roll_file { Opened, largest_file_bytes }
+import ./listing
 import ./naming { Naming }
 import ./saved
 
@@ -26,7 +27,7 @@ fn read(file: File) -> Reading {
 // There's room for one file, which is being read or is waiting for another name.
 type Stage = free | reading(File) | unnamed(Performance, Refusal)
 
-pub view Opener(edit refusal: Refusal?, on.added) {
+pub view Opener(edit refusal: Refusal?) {
   var stage = Stage.free
 
   // Unlike an action, a task stops when its view goes, so closing the rack gives the file up.
@@ -47,7 +48,7 @@ pub view Opener(edit refusal: Refusal?, on.added) {
       return
     }
 
-    on.added()
+    listing.reload()
     finish()
   }
 

@@ -1,6 +1,7 @@
 // The engineer's log, which the player reads after a performance.
 import icons { Icon }
 import widgets/dialog { Dialog }
+import ../rack/keeping { Kept, keep_page }
 import ../rack/naming { Naming }
 import ../rules/log { Logbook, Overrun, kept_ticks, longest_repeated_silence }
 import ../rules/log_page { LogPage }
@@ -88,13 +89,13 @@ pub view Report() {
 view Keep(obstacle: Overrun?) {
   var is_naming = false
   var refusal: Refusal? = none
-  var kept: session.Kept? = none
+  var kept: Kept? = none
 
   action keep(typed: Text) {
     skip if running
 
     @refusal = none
-    @kept = await session.keep_page(typed) catch Refusal(why) {
+    @kept = await keep_page(typed) catch Refusal(why) {
       @refusal = why
       return
     }

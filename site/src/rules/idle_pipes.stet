@@ -13,8 +13,19 @@ pub fn idle(refit: Refit, shortfalls: Shortfalls) -> List<Pipe> {
   Pipe.all.filter(pipe => refit.wide.has(pipe) and shortfalls.of_pipe(pipe) == 0)
 }
 
+// Whether any pipe could be left off. `logged` is none if the shortfalls aren't known, and then any
+// wide pipe may turn out to be idle.
+pub fn needs_trial(refit: Refit, logged: Shortfalls?) -> Bool {
+  claim result == any pipe in refit.wide {
+    if logged is some(known) { known.of_pipe(pipe) == 0 } else { true }
+  }
+
+  shortfalls = logged else return not refit.wide.is_empty()
+  not idle(refit, shortfalls).is_empty()
+}
+
 // The pipes to leave off. One may have no shortfall only because it's wide, so the roll is tried
-// without it. `logged` is none if the log's page has only part of the performance.
+// without it. Shortfalls that aren't known are found by a trial too.
 pub fn to_leave_off(played: Performance, logged: Shortfalls?) -> List<Pipe> {
   spec all_idle = idle(played.playing.refit, logged else trial.logbook(played).shortfalls)
 

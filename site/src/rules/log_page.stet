@@ -1,4 +1,5 @@
 // One page of the log: what was played, what it's compared with, and how it can be played again.
+import ./bottleneck { Shortfalls }
 import ./history { History }
 import ./log { Logbook, Overrun }
 import ./organ { Chore, Organ, Tick }
@@ -119,6 +120,11 @@ fn LogPage.next_rematch(self) -> Rematch {
   }
 
   Rematch { earlier: @playing(), rival: :last_time, rolls: @rolls_heard() + @kept_as }
+}
+
+// The shortfalls of all that would be kept. A page that was cut short doesn't know them.
+pub fn LogPage.whole_shortfalls(self) -> Shortfalls? {
+  if @is_cut_short() { none } else { @logbook.shortfalls }
 }
 
 // What's kept is what the replay button plays.
