@@ -1,6 +1,7 @@
 // The page: a picture of the organ, with the player's console under it.
 import widgets/dialog { ConfirmDialog }
 import ./audio/web_audio { Speakers, WebAudio }
+import ./clicks/stray_clicks
 import ./controls { Controls, Ledger }
 import ./guide { Guide }
 import ./keyboard { Keyboard }
@@ -12,7 +13,6 @@ import ./rules/advice { advise }
 import ./rules/units { psi }
 import ./scene/scene { Scene }
 import ./session
-import ./stray_clicks
 
 with Speakers = WebAudio {}
 

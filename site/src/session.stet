@@ -1,4 +1,6 @@
 // The state of the page, and the clock that drives it.
+import ./clicks/playing_along
+import ./clicks/stray_clicks
 import ./rack/bettering
 import ./rules/hands { Finger, Hands }
 import ./rules/notes { Note }
@@ -8,7 +10,6 @@ import ./rules/pipes { Pipe, Refit }
 import ./rules/recital { Recital }
 import ./rules/tunes { Tune }
 import ./rules/units { ticks_per_second }
-import ./stray_clicks
 
 const ms_per_tick = 1000.0 / F64(ticks_per_second)
 
@@ -28,8 +29,16 @@ fn first_tick() -> Tick {
   unplayed.tick([])
 }
 
-pub fn press(finger: Finger, note: Note?) { @hands.press(finger, note) }
-pub fn slide(finger: Finger, note: Note?) { @hands.slide(finger, note) }
+pub fn press(finger: Finger, note: Note?) {
+  @hands.press(finger, note)
+  playing_along.watch(@hands)
+}
+
+pub fn slide(finger: Finger, note: Note?) {
+  @hands.slide(finger, note)
+  playing_along.watch(@hands)
+}
+
 pub fn tap(note: Note) { @hands.tap(note) }
 pub fn lift(finger: Finger) { @hands.lift(finger) }
 pub fn lift_all() { @hands.lift_all() }
@@ -81,7 +90,7 @@ pub fn show(chosen: Overlay) {
 }
 
 pub fn close_overlay() {
-  stray_clicks.note_closing()
+  stray_clicks.hear_closing()
   @overlay = none
 }
 
@@ -99,9 +108,10 @@ task run_organ {
 
 fn tick() {
   @latest = @recital.tick(edit @organ, @hands.tick())
+  playing_along.tick(@hands)
   if not @recital.has_roll_run_out() { return }
   stop_roll()
-  if @hands.was_pointer_on_key() { stray_clicks.hold_off() }
+  stray_clicks.hear_log_open_by_itself()
 }
 
 // A key that's let go in another window is never reported.

@@ -37,25 +37,3 @@ test "a finger that slides lets go of the note that it left, and one that's up p
   hands.slide(:pointer(2), 4)
   expect open_after(edit hands, 11) == [2]
 }
-
-test "a pointer is remembered for a second after it leaves the keys, however it leaves them" {
-  (ticks_held, way) = (each(0, 500), each("lift", "slide", "lift all"))
-  var hands = Hands()
-  hands.press(:key("KeyZ"), 0)
-  hands.press(:pointer(1), none)
-  expect not hands.was_pointer_on_key()
-  hands.slide(:pointer(1), 4)
-  for _ in 0..ticks_held { _ = hands.tick() }
-  match way {
-    "lift" => hands.lift(:pointer(1))
-    "slide" => hands.slide(:pointer(1), none)
-    else => hands.lift_all()
-  }
-
-  for _ in 0..100 {
-    expect hands.was_pointer_on_key()
-    _ = hands.tick()
-  }
-
-  expect not hands.was_pointer_on_key()
-}

@@ -1,12 +1,36 @@
 import random
 import test_tabs { BrowserTab, becomes_true, css, wait }
-import ./audio/web_audio { Speakers }
-import ./helpers {
+import ../audio/web_audio { Speakers }
+import ../helpers {
   FakeSpeakers, Pointer, Spot, fresh_page, hear_out, keep_triad, lift, middle, phone, press,
   put_down, hold_for, triad,
 }
 
 with test_tabs, Speakers = FakeSpeakers {}
+
+test "a pointer is remembered for a second after it leaves the keys, however it leaves them" {
+  (ticks_held, way) = (each(0, 500), each("lift", "slide", "lift all"))
+  var hands = Hands(), remembered = PointerMemory {}
+  hands.press(:key("KeyZ"), 0)
+  hands.press(:pointer(1), none)
+  remembered.watch(hands)
+  expect not remembered.was_on_key()
+  hands.slide(:pointer(1), 4)
+  remembered.watch(hands)
+  for _ in 0..ticks_held { remembered.tick(hands) }
+  match way {
+    "lift" => hands.lift(:pointer(1))
+    "slide" => hands.slide(:pointer(1), none)
+    else => hands.lift_all()
+  }
+
+  for _ in 0..100 {
+    expect remembered.was_on_key()
+    remembered.tick(hands)
+  }
+
+  expect not remembered.was_on_key()
+}
 
 test "playing along through the end of a tune leaves its log open and untouched" {
   set_time_limit(240s)
@@ -172,4 +196,29 @@ test "a log that's waiting can be scrolled by a finger, and then goes on waiting
   wait(1010ms)
   press(tab, :finger, Spot { x: 3.0, y: 3.0 })
   expect tab.count(css(".report")) == 0
+}
+
+test "a pointer that's on a key only between two ticks has still played along" {
+  set_time_limit(120s)
+  tab = ready_to_play()
+  tab.press_in("My rolls", "enter")
+  tab.press_in("Play Triad", "enter")
+  tab.point_at("C4", 20.0, 100.0)
+  is_sliding = each(true, false)
+  if is_sliding {
+    tab.pointer_down()
+    tab.point_at("C4", 20.0, -20.0)
+  }
+
+  wait(4s)
+  if is_sliding {
+    for y in [100.0, -20.0] { tab.point_at("C4", 20.0, y) }
+  } else {
+    tab.pointer_down()
+  }
+
+  tab.pointer_up()
+  hear_out(tab)
+  press(tab, :mouse, middle(tab.bounding_box("Close")))
+  expect tab.texts(css("dialog h2")) == ["Triad"]
 }

@@ -1,7 +1,7 @@
 import random
 import test_tabs { BrowserTab, css, wait }
-import ./audio/web_audio { Speakers }
-import ./helpers {
+import ../audio/web_audio { Speakers }
+import ../helpers {
   FakeSpeakers, Pointer, Spot, fresh_page, hear_out, hold_for, keep_as, keep_triad, keys_down, lift,
   middle, open_rack, press, put_down, triad, tuning,
 }
