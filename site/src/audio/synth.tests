@@ -157,13 +157,13 @@ test "every whistle at once stays in range, at any sample rate" {
 
 test "a cue carries the organ's voices and its chores" {
   var organ = Organ()
-  organ.drain()
+  _ = organ.drain()
   tick = organ.tick([3])
   drained = Cue.of_organ(organ, tick)
   expect drained.voices[3] is :speaking(_) and drained.voices.count(voice => voice != :shut) == 1
   expect drained.is_draining and not drained.is_stoking and not drained.is_blowing_off
 
-  organ.stoke()
+  _ = organ.stoke()
   stoked = Cue.of_organ(organ, Tick { ..tick, blown_off: 5 })
   expect stoked.is_stoking and stoked.is_blowing_off
 }

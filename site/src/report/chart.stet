@@ -1,5 +1,5 @@
 // The performance from left to right: each note in the color of its verdict, over the pressure.
-import ../rules/log { Logbook, Stroke, kept_ticks }
+import ../rules/log { Logbook, Stroke }
 import ../rules/notes { note_count }
 import ../rules/units { psi, ticks_per_second }
 import ../rules/verdict { Verdict }
@@ -43,7 +43,11 @@ pub view Chart(log: Logbook) {
         </span>
       }
       <span class="length">
-        if log.length > kept_ticks { "The last {@seconds} seconds" } else { "{@seconds} seconds" }
+        if log.overrun() == :too_long {
+          "The last {@seconds} seconds"
+        } else {
+          "{@seconds} seconds"
+        }
       </span>
     </figcaption>
   </figure>

@@ -9,9 +9,9 @@ test "coal is called for from just below 75 psi, which is where notes begin to s
 
   expect organ.boiler.pressure() == 749
   expect advise(organ, false) == :stoke and advise(organ, true) == :stoke
-  organ.stoke()
+  _ = organ.stoke()
   expect advise(organ, false) == :recovering
-  organ.drain()
+  _ = organ.drain()
   expect advise(organ, false) == :draining
 }
 

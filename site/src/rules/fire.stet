@@ -28,13 +28,15 @@ pub fn Fire.is_door_open(self) -> Bool { @door_ticks > 0 }
 
 pub fn Fire.can_stoke(self) -> Bool { not @is_door_open() and @coal <= full_grate - shovelful }
 
-// Throws in a shovelful, if the last one is done and there's room on the grate.
-pub fn Fire.stoke(edit self) {
+// Throws in a shovelful, or returns false if the last one isn't done or the grate has no room.
+pub fn Fire.stoke(edit self) -> Bool {
+  claim result == old @can_stoke()
   claim if old @can_stoke() { @coal == old @coal + shovelful } else { identical(self, old self) }
 
-  if not @can_stoke() { return }
+  if not @can_stoke() { return false }
   @coal += shovelful
   @door_ticks = ticks_to_shovel
+  true
 }
 
 // Burns for a tick, and returns the steam that it raises. An open door lets in cold air and stalls

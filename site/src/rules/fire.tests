@@ -6,7 +6,7 @@ fn burn_for(edit fire: Fire, ticks: Int) -> Int {
 
 test "a shovelful makes no steam until the door shuts, and then burns away" {
   var fire = Fire()
-  fire.stoke()
+  _ = fire.stoke()
   expect burn_for(edit fire, 50) == 0
   expect fire.burn(900) == 120
   expect 80_000 < burn_for(edit fire, 4000) < 96_000
@@ -21,19 +21,19 @@ test "each tick burns an eight-hundredth of the coal, rounded up" {
 
 test "a second shovel has to wait for the first" {
   var fire = Fire()
-  fire.stoke()
-  fire.stoke()
+  expect fire.stoke()
+  expect not fire.stoke()
   expect fire.coal == 12_000
 }
 
 test "the grate holds three shovelfuls" {
   var fire = Fire()
   for _ in 0..3 {
-    fire.stoke()
+    _ = fire.stoke()
     _ = burn_for(edit fire, 50)
   }
 
-  fire.stoke()
+  _ = fire.stoke()
   expect fire.coal == 36_000 and not fire.can_stoke()
 }
 

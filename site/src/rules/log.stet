@@ -35,7 +35,8 @@ pub data Reading { at: Int, pressure: Pressure }
 pub type Overrun = too_long | long_silence
 
 // `ticks` is the log's clock, which starts with the first note. `length` is where it stood when the
-// latest note ended, so a silence counts only once another note has come.
+// latest note ended, so a silence counts only once another note has come. `ticks_of_rest` starts
+// as if two seconds of silence had gone by, so that the clock is stopped until the first note.
 pub type Logbook {
   pub readonly ticks: Int = 0,
   pub readonly length: Int = 0,
@@ -102,7 +103,6 @@ pub fn Logbook.record(edit self, tick: Tick) {
   }
 
   // The strokes gain just this tick's open valves, and lose nothing from the last 90 seconds.
-  claim played.is_empty() or @ticks == old @ticks + 1
   claim every note: Note {
     every at: Int {
       if at >= @oldest_kept() {

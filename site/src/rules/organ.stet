@@ -86,7 +86,7 @@ spec fn water_wanted(from: [Whistle], to: [Whistle], count: Int) -> Int {
   water_wanted(from, to, count - 1) + max(0, to[count - 1].water - from[count - 1].water)
 }
 
-pub fn Organ.stoke(edit self) { @fire.stoke() }
+pub fn Organ.stoke(edit self) -> Bool { @fire.stoke() }
 
 pub fn Organ.toggle_width(edit self, pipe: Pipe) {
   claim @refit.wide.has(pipe) == (not old @refit.wide.has(pipe) and old @refit.wide.size < 2)
@@ -102,9 +102,11 @@ pub fn Organ.fit(edit self, refit: Refit) {
 
 pub fn Organ.is_draining(self) -> Bool { @drain_ticks > 0 }
 
-// Opens the drain cocks, which shut again by themselves.
-pub fn Organ.drain(edit self) {
-  if not @is_draining() { @drain_ticks = ticks_to_drain }
+// Opens the drain cocks, which shut again by themselves. Returns false if they're open already.
+pub fn Organ.drain(edit self) -> Bool {
+  if @is_draining() { return false }
+  @drain_ticks = ticks_to_drain
+  true
 }
 
 // Returns false if the chore can't be done just now.
@@ -115,19 +117,16 @@ pub fn Organ.attend(edit self, chore: Chore) -> Bool {
   claim if result and chore == :drain { @is_draining() }
 
   match chore {
-    :stoke if @fire.can_stoke() => @stoke()
-    :drain if not @is_draining() => @drain()
-    else => return false
+    :stoke => @stoke()
+    :drain => @drain()
   }
-
-  true
 }
 
 // A tick in which time stands still for the organ, so no steam moves.
 pub fn Organ.still_tick(self) -> Tick {
   claim result.voices.size == note_count and every voice in result.voices { voice == :shut }
 
-  supply = if @is_draining() { @boiler.pressure() * 2 / 3 } else { @boiler.pressure() }
+  supply = if @is_draining() { past_open_cocks(@boiler.pressure()) } else { @boiler.pressure() }
   Tick {
     supply,
     flow: share(supply, [], @refit),
@@ -247,8 +246,10 @@ fn Organ.run_drains(edit self) -> Pressure {
   @drain_ticks -= 1
   @boiler.vent(@boiler.pressure() / 2)
   for note in 0..note_count { @water_shed += @whistles[note].drain() }
-  @boiler.pressure() * 2 / 3
+  past_open_cocks(@boiler.pressure())
 }
+
+fn past_open_cocks(pressure: Pressure) -> Pressure { pressure * 2 / 3 }
 
 fn Organ.sound(edit self, note: Note, pressure: Pressure) -> Voice {
   proved require pressure <= @boiler.stored

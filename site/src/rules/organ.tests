@@ -23,7 +23,7 @@ test "the top of a big chord sags at once, and the bottom follows as the boiler 
 test "stoking raises the pressure until the safety valve lifts" {
   var organ = Organ()
   for _ in 0..3 {
-    organ.stoke()
+    _ = organ.stoke()
     expect play(edit organ, [], 50).blown_off == 0
   }
 
@@ -35,7 +35,7 @@ test "draining dries every whistle, but costs steam and starves a note that's pl
   _ = play(edit organ, [], 4000)
   expect organ.whistles.all(whistle => whistle.is_wet())
   before = organ.boiler.pressure()
-  organ.drain()
+  _ = organ.drain()
   expect tone_of(play(edit organ, [0], 120), 0).sag_cents > 50
   expect not organ.is_draining() and organ.boiler.pressure() < before - 50
   expect not organ.whistles.any(whistle => whistle.is_wet())
@@ -53,9 +53,9 @@ test "a wet whistle spits out its water while it speaks, but not while it's chok
 
 test "draining again doesn't keep the cocks open for longer" {
   var organ = Organ()
-  organ.drain()
+  _ = organ.drain()
   _ = play(edit organ, [], 100)
-  organ.drain()
+  _ = organ.drain()
   _ = play(edit organ, [], 20)
   expect not organ.is_draining()
 }
@@ -77,7 +77,7 @@ test "a neglected boiler comes back to 80 psi, and stays there" {
 
 test "the open cocks take a third of the pressure, and about ten psi from the boiler" {
   var organ = Organ()
-  organ.drain()
+  _ = organ.drain()
 
   // At 85 psi they vent 425 of the 425,000 units. That leaves 84.9 psi, and two thirds is 56.6.
   tick = organ.tick([])
@@ -97,8 +97,8 @@ test "an organ that's put back keeps its pipes, and books each whistle's water b
 
   // One whistle loses 600 and another gains 250, and the two aren't set against each other.
   organ.toggle_width(:aft)
-  organ.stoke()
-  organ.drain()
+  _ = organ.stoke()
+  _ = organ.drain()
   condition.whistles[0].water = 100
   condition.whistles[9].water = 250
   organ.put_back(condition)
@@ -115,8 +115,8 @@ test "the boiler gives up just the steam that the main carries, the cocks vent a
   var organ = Organ()
   for step in steps {
     match step {
-      :stoke => organ.stoke()
-      :drain => organ.drain()
+      :stoke => _ = organ.stoke()
+      :drain => _ = organ.drain()
       :refit(pipe) => organ.toggle_width(pipe)
       :hold(open, ticks) => for _ in 0..ticks / 16 { check_tick(edit organ, open) }
 

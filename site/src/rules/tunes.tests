@@ -9,7 +9,7 @@ fn perform(tune: Tune, is_careful: Bool, wide: [Pipe]) -> Logbook {
   roll = tune.roll()
   for tick in 0..roll.ticks {
     open = roll.open_at(tick)
-    if is_careful and open.is_empty() and roll.open_at(tick + 20).is_empty() { organ.stoke() }
+    if is_careful and open.is_empty() and roll.open_at(tick + 20).is_empty() { _ = organ.stoke() }
     log.record(organ.tick(open))
   }
 
