@@ -1,7 +1,4 @@
 .rack { width: min(56rem, 100vw - 16px); max-width: none; max-height: calc(100dvh - 16px); padding: 18px 24px; }
-header { display: flex; align-items: start; justify-content: space-between; gap: 12px; }
-hgroup p { margin: 0; color: #bfa67c; font: italic 0.95rem var(--font-heading); }
-h2 { margin: 0; color: var(--cream); font-size: 1.6rem; }
 
 .hint { color: #d9c7a3; }
 .unreadable { display: flex; flex-wrap: wrap; align-items: center; justify-content: space-between; gap: 0 12px; }

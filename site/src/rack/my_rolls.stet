@@ -4,6 +4,7 @@ import icons { Icon }
 import storage
 import extra/data_table { Table, column }
 import widgets/dialog { Dialog }
+import ../dialog_header { DialogHeader }
 import ../rules/performance { KeptRoll, RollId }
 import ../rules/pipes { Pipe, Refit }
 import ../rules/rack { most_rolls }
@@ -62,15 +63,11 @@ pub view MyRolls() {
   }
 
   <Dialog class="rack" aria-label="Your rack of rolls" on.close={session.close_overlay()}>
-    <header>
-      <hgroup>
-        <p>"{listing.rack.rolls.size} of {most_rolls} in your rack"</p>
-        <h2>"My rolls"</h2>
-      </hgroup>
-      <button class="ghost icon" aria-label="Close" on.click={session.close_overlay()}>
-        <Icon name={icons.x}/>
-      </button>
-    </header>
+    <DialogHeader
+      overline="{listing.rack.rolls.size} of {most_rolls} in your rack"
+      title="My rolls"
+      on.close={session.close_overlay()}
+    />
     <div class="toolbar">
       <Opener refusal={edit @refusal}/>
       <p class="fitted" role="status">

@@ -1,7 +1,7 @@
 .report { width: min(64rem, 100vw - 16px); max-width: none; max-height: calc(100dvh - 16px); padding: 18px 24px; }
-header { display: flex; flex-wrap: nowrap; align-items: start; justify-content: space-between; gap: 12px; }
-hgroup p { margin: 0; color: #bfa67c; font: italic 0.95rem var(--font-heading); }
-h2 { margin: 0; color: var(--cream); font-size: 1.6rem; }
+
+/* A long title wraps, and the Close button stays beside it. */
+.report :global(header) { flex-wrap: nowrap; }
 
 .findings, .tables { display: grid; grid-template-columns: repeat(auto-fit, minmax(min(100%, 24rem), 1fr)); gap: 12px 28px; }
 .tables { margin-top: 10px; }

@@ -1,6 +1,7 @@
 // The engineer's log, which the player reads after a performance.
 import icons { Icon }
 import widgets/dialog { Dialog }
+import ../dialog_header { DialogHeader }
 import ../rack/keeping { Kept, keep_page }
 import ../rack/naming { Naming }
 import ../rules/log { Logbook, Overrun, kept_ticks, longest_repeated_silence }
@@ -51,17 +52,11 @@ pub view Report() {
   live page = session.recital.page
 
   <Dialog class="report" aria-label="The engineer's log" on.close={session.close_overlay()}>
-    <header>
-      <hgroup>
-        <p>"The engineer's log"</p>
-        <h2>
-          if @page.logbook.is_empty() { "A blank page" } else { "{@page.title}" }
-        </h2>
-      </hgroup>
-      <button class="ghost icon" aria-label="Close" on.click={session.close_overlay()}>
-        <Icon name={icons.x}/>
-      </button>
-    </header>
+    <DialogHeader
+      overline="The engineer's log"
+      title={if @page.logbook.is_empty() { "A blank page" } else { @page.title }}
+      on.close={session.close_overlay()}
+    />
     if @page.logbook.is_empty() {
       <p>"Play some chords or a roll, and come back to see which pipe starved them."</p>
     } else {
