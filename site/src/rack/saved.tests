@@ -1,6 +1,5 @@
 import page { StorageArea }
-import ../rules/organ { Organ }
-import ../rules/recital { Recital }
+import ../rules/helpers { Bar, performance_of }
 
 // As in a browser, a tab reads its own copy of the texts, and sends its writes on to the disk.
 data Tab { texts: Map<Text, Text> = Map(), writes: List<(Text, Text?)> = [], is_full: Bool = false }
@@ -24,10 +23,7 @@ fn put(edit texts: Map<Text, Text>, key: Str, value: Str?) {
 }
 
 fn scoring(score: Int, wide: [Pipe] = []) -> Performance {
-  var recital = Recital(), organ = Organ()
-  for pipe in wide { organ.toggle_width(pipe) }
-  _ = recital.tick(edit organ, [0])
-  var performance = recital.page.to_keep() else panic("it can't be kept")
+  var performance = performance_of([Bar { keys: [0], ticks: 1 }], wide: wide)
   performance.playing.score = score
   performance
 }

@@ -1,45 +1,31 @@
-import ./log_page { LogPage }
+import ./helpers { Bar, Bars, Player, performance_of, triad }
 import ./notes { Note }
-import ./organ { Chore, Organ }
-import ./recital { Recital }
 import ./roll_file
 
-// A chore, and then some keys that are held.
-type Keys = List<Note> where 1 <= it.size <= 4
-data Bar { chore: Chore? = none, keys: Keys, ticks: u8 = 99 }
-type Bars = List<Bar> where 1 <= it.size <= 3
-
-fn play(wide: [Pipe], bars: [Bar]) -> LogPage {
-  var recital = Recital(), organ = Organ()
-  for pipe in wide { organ.toggle_width(pipe) }
-  for bar in bars {
-    if bar.chore is some(chore) { recital.attend(edit organ, chore) }
-    for _ in 0..=Int(bar.ticks) { _ = recital.tick(edit organ, bar.keys) }
-  }
-
-  recital.page
-}
-
-fn kept(page: LogPage) -> Performance { page.to_keep() else panic("it can't be kept") }
+fn for_a_second(keys: [Note]) -> List<Bar> { [Bar { keys, ticks: 100 }] }
 
 // Holds a chord for a second. Gives the wide pipes that the log has 0 for, and those left off.
-fn idle_and_left_off(keys: Keys, wide: [Pipe]) -> (List<Pipe>, List<Pipe>) {
-  page = play(wide, [Bar { keys }])
-  (idle(page.refit, page.logbook.shortfalls), to_leave_off(kept(page), page.logbook.shortfalls))
+fn idle_and_left_off(keys: [Note], wide: [Pipe]) -> (List<Pipe>, List<Pipe>) {
+  var player = Player(wide: wide)
+  player.perform(for_a_second(keys))
+  shortfalls = player.page().logbook.shortfalls
+  (idle(player.page().refit, shortfalls), to_leave_off(player.kept(), shortfalls))
 }
 
+type BarsWithKeys = Bars where it.any(bar => not bar.keys.is_empty())
+
 test "wide pipes with no shortfall are left off, in the order of the log's table" {
-  expect idle_and_left_off([0, 4, 7], []) == ([], [])
-  expect idle_and_left_off([0, 4, 7], [:bass, :treble]) == ([:treble], [:treble])
-  expect idle_and_left_off([0, 4, 7], [:treble, :alto]) == ([:alto, :treble], [:alto, :treble])
+  expect idle_and_left_off(triad, []) == ([], [])
+  expect idle_and_left_off(triad, [:bass, :treble]) == ([:treble], [:treble])
+  expect idle_and_left_off(triad, [:treble, :alto]) == ([:alto, :treble], [:alto, :treble])
 
   // These two carry steam, and make no difference.
   expect idle_and_left_off([24, 28], [:aft, :main]) == ([:main, :aft], [:main, :aft])
 }
 
 test "a pipe with a shortfall stays, even if the score doesn't depend on it" {
-  expect can_leave_off(kept(play([:main, :bass], [Bar { keys: [0, 4, 7] }])), [:main])
-  expect idle_and_left_off([0, 4, 7], [:main, :bass]) == ([], [])
+  expect can_leave_off(performance_of(for_a_second(triad), wide: [:main, :bass]), [:main])
+  expect idle_and_left_off(triad, [:main, :bass]) == ([], [])
 }
 
 test "a pipe with no shortfall stays if the score depends on it" {
@@ -53,7 +39,7 @@ test "a pipe with no shortfall stays if the score depends on it" {
 }
 
 test "a pipe stays if the roll would give more than its listed score without it" {
-  var played = kept(play([:treble], [Bar { keys: [0, 4, 7] }]))
+  var played = performance_of(for_a_second(triad), wide: [:treble])
   played.playing.score -= 1
   expect to_leave_off(played, none) == []
 }
@@ -61,14 +47,16 @@ test "a pipe stays if the roll would give more than its listed score without it"
 test "whatever is played, its file opens with the same score on the pipes that remain" (
   first: Pipe,
   second: Pipe,
-  bars: Bars,
+  bars: BarsWithKeys,
 ) {
-  page = play([first, second], bars)
-  left_off = to_leave_off(kept(page), page.logbook.shortfalls)
-  opened = roll_file.open(roll_file.write("Mine", kept(page).without(left_off))).performance
+  var player = Player(wide: [first, second])
+  player.perform_to_keep(bars)
+  page = player.page()
+  left_off = to_leave_off(player.kept(), page.logbook.shortfalls)
+  opened = roll_file.open(roll_file.write("Mine", player.kept().without(left_off))).performance
   expect opened.playing.score == page.logbook.percent_judged(:in_tune)
   expect opened.playing.refit.wide == page.refit.wide.filter(pipe => not left_off.has(pipe))
 
   // The same pipes go if the log is no longer at hand.
-  expect to_leave_off(kept(page), none) == left_off
+  expect to_leave_off(player.kept(), none) == left_off
 }

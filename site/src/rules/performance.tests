@@ -1,5 +1,5 @@
+import ./helpers { Player }
 import ./organ { Organ }
-import ./recital { Recital }
 
 // C5 is held for each of these spans of the log's clock.
 fn is_allowed(spans: [(Int, Int)], entries: [Entry] = []) -> Bool {
@@ -45,15 +45,14 @@ test "an unheard silence follows two heard seconds, and makes a minute with them
 }
 
 test "a performance that goes right up to every limit is repeatable" {
-  var recital = Recital(), organ = Organ()
+  var player = Player()
   for (held, silence) in [(1, 6000), (1, 6000), (8598, 0)] {
     for at in 0..held + silence {
-      recital.attend(edit organ, :stoke)
-      recital.attend(edit organ, :drain)
-      _ = recital.tick(edit organ, if at < held { [31] } else { [] })
+      player.pass([:stoke, :drain])
+      _ = player.tick(if at < held { [31] } else { [] })
     }
   }
 
-  expect recital.page.logbook.ticks == 9000
-  expect recital.page.to_keep() is some(kept) and kept.is_repeatable()
+  expect player.page().logbook.ticks == 9000
+  expect player.kept().is_repeatable()
 }

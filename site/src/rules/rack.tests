@@ -1,10 +1,7 @@
-import ./recital { Recital }
-import ./organ { Organ }
+import ./helpers { Bar, performance_of }
 
 fn rack_of(names: [Text]) -> Rack {
-  var recital = Recital(), organ = Organ()
-  _ = recital.tick(edit organ, [0])
-  best = recital.page.to_keep() else panic("it can't be kept")
+  best = performance_of([Bar { keys: [0], ticks: 1 }])
   Rack { rolls: names.map(name => KeptRoll { id: name, name, best }), unreadable: ["lost"] }
 }
 

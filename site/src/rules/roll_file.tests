@@ -1,16 +1,13 @@
-import ./organ { Chore, Organ }
-import ./recital { Recital }
 import ./boiler
+import ./helpers { Bar, ManyBars, Player, after_triad, performance_of, triad }
+import ./organ { Chore }
 
 // The triad, a silence of 22 seconds with a drain in it, and the triad again.
 fn two_triads() -> Performance {
-  var recital = Recital(), organ = Organ()
-  for at in 0..2400 {
-    if at == 2100 { recital.attend(edit organ, :drain) }
-    _ = recital.tick(edit organ, if 100 <= at < 2300 { [] } else { [0, 4, 7] })
-  }
-
-  recital.page.to_keep() else panic("it can't be kept")
+  performance_of([
+    Bar { keys: triad, ticks: 100 },
+    Bar { lulls: [:pause(2000), :drain, :pause(200)], keys: triad, ticks: 100 },
+  ])
 }
 
 // Files like this one are in people's hands, so it has to go on opening with this score.
@@ -141,26 +138,15 @@ test "a file with no notes is refused" {
   expect refusal(edited(notes, "")) == :no_notes
 }
 
-// A chore, some keys that are held for up to a quarter of a second, and then a silence.
-type Keys = List<Note> where it.size <= 4
-data Bar { chore: Chore?, keys: Keys, ticks: u8, silence: u8 }
-type Bars = List<Bar> where it.size <= 5
-
 test "whatever is played, its file opens with the same notes, start, chores, pipes and score" (
   name: Text,
   wide: Pipe?,
-  bars: Bars,
+  bars: ManyBars,
 ) {
-  var recital = Recital(), organ = Organ()
-  if wide is some(pipe) { organ.toggle_width(pipe) }
-  _ = recital.tick(edit organ, [0, 4, 7])
-  for bar in bars {
-    if bar.chore is some(chore) { recital.attend(edit organ, chore) }
-    for _ in 0..=bar.ticks / 10 { _ = recital.tick(edit organ, bar.keys) }
-    for _ in 0..Int(bar.silence) * 2 { _ = recital.tick(edit organ, []) }
-  }
-
-  kept = recital.page.to_keep() else panic("it can't be kept")
+  var player = Player()
+  if wide is some(pipe) { player.organ.toggle_width(pipe) }
+  player.perform_to_keep(after_triad(bars))
+  kept = player.kept()
   opened = open(write(name, kept))
   expect opened.name == name and opened.performance.playing == kept.playing
   roll = opened.performance.roll
@@ -188,10 +174,9 @@ test "a made-up file is refused, or else plays to its listed score and could be 
   })
 
   best = (open(json.encode(file)) catch _ { return }).performance
-  var recital = Recital(), organ = Organ()
-  recital.play_kept(edit organ, performance.KeptRoll { id: "a", name: "Forged", best })
-  while not recital.has_roll_run_out() { _ = recital.tick(edit organ, []) }
-  again = recital.page.to_keep() else panic("it can't be kept")
+  var player = Player()
+  player.play_kept("Forged", best)
+  again = player.kept()
   expect again.playing.score == best.playing.score and joined(again.roll.holes) == best.roll.holes
   expect open(write("Again", again)).performance.playing == again.playing
 }
