@@ -1,5 +1,6 @@
 import test_tabs { css, open_tab, wait }
-import ./helpers { FakeSpeakers, hear_out, hold_for, listed, phone, triad, tuning }
+import ./helpers { FakeSpeakers, hear_out, hold_for, phone, triad, tuning }
+import ./rack/rack_helpers { listed }
 
 with test_tabs, Speakers = FakeSpeakers {}
 

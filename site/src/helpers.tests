@@ -1,4 +1,5 @@
-import test_tabs { BoundingBox, BrowserTab, TestFile, becomes_true, css, open_blank_tab, wait }
+// What the page tests share for playing the organ and reading its log.
+import test_tabs { BrowserTab, becomes_true, css, open_blank_tab, wait }
 import ./audio/synth { Cue }
 import ./audio/web_audio { Speakers }
 
@@ -38,6 +39,15 @@ pub fn fresh_page(browser: Str = "tab") -> BrowserTab {
   tab
 }
 
+pub fn phone(width: Int, height: Int, has_touch: Bool = true) -> BrowserTab {
+  tab = open_blank_tab()
+  if has_touch { tab.add_touch_screen() }
+  tab.set_frame_rate(5)
+  tab.resize(width, height)
+  tab.visit("/")
+  tab
+}
+
 pub fn hear_out(tab: BrowserTab) { expect becomes_true(2m, () => tab.count(css("dialog")) == 1) }
 
 pub fn replay(tab: BrowserTab) {
@@ -54,127 +64,12 @@ pub fn blame(tab: BrowserTab) -> Text {
   "{pipe}: {figures.reversed().join(" of ")}"
 }
 
-// Keeps the page of the log that's open.
-pub fn keep_as(tab: BrowserTab, name: Str) {
-  tab.click("Keep this roll")
-  tab.type("Name", name)
-  tab.click("Keep")
-}
-
-// Plays the triad and keeps it, and leaves the log open.
-pub fn keep_triad(tab: BrowserTab, name: Str = "Triad") {
-  hold_for(tab, triad, 1s)
-  tab.press("shift+l")
-  keep_as(tab, name)
-}
-
-// The triad, 22 seconds of silence with a drain in it, and the triad again.
-pub fn keep_two_triads(tab: BrowserTab) {
-  hold_for(tab, triad, 1s)
-  wait(20s)
-  tab.click("Drain")
-  wait(2s)
-  keep_triad(tab, name: "Two triads")
-}
-
 // A click that comes just after one on Close is measured, which would move the test to Chromium.
 pub fn close_dialog(tab: BrowserTab) { tab.press("escape") }
-
-pub fn open_rack(tab: BrowserTab) {
-  if tab.count(css(".rack")) == 1 { return }
-  if tab.count(css("dialog")) == 1 { close_dialog(tab) }
-  tab.click("My rolls")
-}
-
-// Opens the rack, and gives each roll's name, best score and wide pipes.
-pub fn listed(tab: BrowserTab) -> List<Text> {
-  open_rack(tab)
-  tab.texts(css(".rack .fact")).chunks(3).map(facts => facts.join(" | "))
-}
-
-pub fn play_from_rack(tab: BrowserTab, name: Str) {
-  open_rack(tab)
-  tab.click("Play {name}")
-  hear_out(tab)
-}
-
-pub fn alerts(tab: BrowserTab) -> List<Text> { tab.texts(css("dialog [role=alert]")) }
-
-pub fn new_bests(tab: BrowserTab) -> List<Text> { tab.texts(css(".new-best")) }
 
 // Opens the log, and ticks or unticks these pipes.
 pub fn toggle(tab: BrowserTab, pipes: [Str]) {
   if tab.count(css(".rack")) == 1 { close_dialog(tab) }
   if tab.count(css("dialog")) == 0 { tab.click("Read the log") }
   for pipe in pipes { tab.click("Widen the {pipe}") }
-}
-
-pub fn download(tab: BrowserTab, name: Str) -> TestFile {
-  open_rack(tab)
-  tab.click("Download {name}")
-  tab.downloads().last() else panic("nothing was downloaded")
-}
-
-pub fn downloaded(tab: BrowserTab, name: Str) -> Text {
-  file = download(tab, name)
-  expect file.name == "{name}.roll.json"
-  file.text()
-}
-
-// The file is being read until the test next waits.
-pub fn choose_file(tab: BrowserTab, contents: [u8]) {
-  open_rack(tab)
-  tab.add_file("sent.json", "application/json", contents)
-  tab.type(css("input[type=file]"), "sent.json")
-}
-
-pub fn open_file(tab: BrowserTab, contents: [u8]) {
-  choose_file(tab, contents)
-  wait(200ms)
-}
-
-pub fn edited(file: Str, from: Str, to: Str) -> Text {
-  expect file.contains(from)
-  file.replace(from, to)
-}
-
-pub fn phone(width: Int, height: Int, has_touch: Bool = true) -> BrowserTab {
-  tab = open_blank_tab()
-  if has_touch { tab.add_touch_screen() }
-  tab.set_frame_rate(5)
-  tab.resize(width, height)
-  tab.visit("/")
-  tab
-}
-
-pub type Pointer = mouse | finger
-
-// A point in the window.
-pub data Spot { x: F64, y: F64 }
-
-pub fn middle(box: BoundingBox) -> Spot {
-  Spot { x: box.x + box.width / 2.0, y: box.y + box.height / 2.0 }
-}
-
-// These press whatever is there.
-pub fn put_down(tab: BrowserTab, pointer: Pointer, spot: Spot) {
-  top = css(if tab.count(css("dialog")) == 0 { "main" } else { "dialog" })
-  box = tab.bounding_box(top)
-  (x, y) = (spot.x - box.x, spot.y - box.y)
-  match pointer {
-    :mouse => {
-      tab.point_at(top, x, y)
-      tab.pointer_down()
-    }
-    :finger => tab.finger_down(top, x, y)
-  }
-}
-
-pub fn lift(tab: BrowserTab, pointer: Pointer) {
-  if pointer == :mouse { tab.pointer_up() } else { tab.finger_up() }
-}
-
-pub fn press(tab: BrowserTab, pointer: Pointer, spot: Spot) {
-  put_down(tab, pointer, spot)
-  lift(tab, pointer)
 }

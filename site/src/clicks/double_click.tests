@@ -1,10 +1,9 @@
 import random
 import test_tabs { BrowserTab, css, wait }
 import ../audio/web_audio { Speakers }
-import ../helpers {
-  FakeSpeakers, Pointer, Spot, fresh_page, hear_out, hold_for, keep_as, keep_triad, keys_down, lift,
-  middle, open_rack, press, put_down, triad, tuning,
-}
+import ../helpers { FakeSpeakers, fresh_page, hear_out, hold_for, keys_down, triad, tuning }
+import ../rack/rack_helpers { keep_as, keep_triad, open_rack }
+import ./pointer_helpers { Pointer, Spot, lift, middle, press, put_down }
 
 with test_tabs, Speakers = FakeSpeakers {}
 

@@ -1,10 +1,9 @@
 import random
 import test_tabs { BrowserTab, becomes_true, css, wait }
 import ../audio/web_audio { Speakers }
-import ../helpers {
-  FakeSpeakers, Pointer, Spot, fresh_page, hear_out, keep_triad, lift, middle, phone, press,
-  put_down, hold_for, triad,
-}
+import ../helpers { FakeSpeakers, fresh_page, hear_out, hold_for, phone, triad }
+import ../rack/rack_helpers { keep_triad }
+import ./pointer_helpers { Pointer, Spot, lift, middle, press, put_down }
 
 with test_tabs, Speakers = FakeSpeakers {}
 

@@ -1,8 +1,10 @@
 import test_tabs { css, wait }
 import ../audio/web_audio { Speakers }
 import ../helpers {
-  FakeSpeakers, alerts, blame, c5, fresh_page, hear_out, hold_for, keep_as, keep_triad,
-  keep_two_triads, listed, new_bests, open_rack, play_from_rack, replay, toggle, tuning,
+  FakeSpeakers, blame, c5, fresh_page, hear_out, hold_for, replay, toggle, tuning,
+}
+import ./rack_helpers {
+  keep_as, keep_triad, keep_two_triads, listed, new_bests, open_rack, play_from_rack,
 }
 
 with test_tabs, Speakers = FakeSpeakers {}

@@ -1,6 +1,7 @@
 import test_tabs
 import ../audio/web_audio { Speakers }
-import ../helpers { FakeSpeakers, download, fresh_page, keep_triad, listed, open_file }
+import ../helpers { FakeSpeakers, fresh_page }
+import ./rack_helpers { download, keep_triad, listed, open_file }
 
 with test_tabs, Speakers = FakeSpeakers {}
 

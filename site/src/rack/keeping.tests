@@ -1,9 +1,9 @@
 import test_tabs { css, wait }
 import ../audio/web_audio { Speakers }
 import ../helpers {
-  FakeSpeakers, alerts, blame, c5, fresh_page, gauge, hear_out, hold_for, keep_as, keep_triad,
-  keys_down, listed, numbers, open_rack, play_from_rack, triad, tuning,
+  FakeSpeakers, blame, c5, fresh_page, gauge, hear_out, hold_for, keys_down, numbers, triad, tuning,
 }
+import ./rack_helpers { alerts, keep_as, keep_triad, listed, open_rack, play_from_rack }
 
 with test_tabs, Speakers = FakeSpeakers {}
 

@@ -1,9 +1,9 @@
 import crc { crc32 }
 import test_tabs { BrowserTab, css, wait }
 import ../audio/web_audio { Speakers }
-import ../helpers {
-  FakeSpeakers, alerts, downloaded, edited, fresh_page, hold_for, keep_as, keep_triad, listed,
-  new_bests, numbers, open_file, play_from_rack, replay, toggle, triad, tuning,
+import ../helpers { FakeSpeakers, fresh_page, hold_for, numbers, replay, toggle, triad, tuning }
+import ./rack_helpers {
+  alerts, downloaded, edited, keep_as, keep_triad, listed, new_bests, open_file, play_from_rack,
 }
 
 with test_tabs, Speakers = FakeSpeakers {}

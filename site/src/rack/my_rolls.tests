@@ -1,9 +1,7 @@
 import test_tabs { css, wait }
 import ../audio/web_audio { Speakers }
-import ../helpers {
-  FakeSpeakers, alerts, hear_out, fresh_page, hold_for, keep_as, keep_triad, keys_down, listed,
-  open_rack, triad, tuning,
-}
+import ../helpers { FakeSpeakers, fresh_page, hear_out, hold_for, keys_down, triad, tuning }
+import ./rack_helpers { alerts, keep_as, keep_triad, listed, open_rack }
 
 with test_tabs, Speakers = FakeSpeakers {}
 

@@ -1,9 +1,7 @@
 import test_tabs { BrowserTab, css, wait }
 import ../audio/web_audio { Speakers }
-import ../helpers {
-  FakeSpeakers, fresh_page, hear_out, hold_for, keep_as, listed, new_bests, play_from_rack, replay,
-  tuning,
-}
+import ../helpers { FakeSpeakers, fresh_page, hear_out, hold_for, replay, tuning }
+import ./rack_helpers { keep_as, listed, new_bests, play_from_rack }
 
 with test_tabs, Speakers = FakeSpeakers {}
 

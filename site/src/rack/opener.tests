@@ -1,9 +1,10 @@
 import random
 import test_tabs { css, wait }
 import ../audio/web_audio { Speakers }
-import ../helpers {
-  FakeSpeakers, alerts, blame, choose_file, downloaded, edited, fresh_page, keep_as, keep_triad,
-  keep_two_triads, listed, numbers, open_file, play_from_rack, tuning,
+import ../helpers { FakeSpeakers, blame, fresh_page, numbers, tuning }
+import ./rack_helpers {
+  alerts, choose_file, downloaded, edited, keep_as, keep_triad, keep_two_triads, listed, open_file,
+  play_from_rack,
 }
 
 with test_tabs, Speakers = FakeSpeakers {}
