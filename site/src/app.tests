@@ -1,5 +1,5 @@
 import test_tabs { css, open_tab, wait }
-import ./helpers { FakeSpeakers, hear_out, hold_for, phone, triad, tuning }
+import ./helpers { FakeSpeakers, fresh_page, hear_out, hold_for, phone, triad, tuning }
 import ./rack/rack_helpers { listed }
 
 with test_tabs, Speakers = FakeSpeakers {}
@@ -10,7 +10,7 @@ test "the organ, its keys and the log fit a phone, a tablet and a small laptop" 
   tab = open_tab("/")
   tab.set_frame_rate(10)
   tab.resize(width, height)
-  hold_for(tab, "z c b q e t y i p", 200ms)
+  hold_for(tab, "{triad} q e t y i p", 200ms)
   keyboard = tab.bounding_box(css(".keyboard"))
   scene = tab.bounding_box(css(".scene"))
   expect keyboard.y + keyboard.height <= F64(height) and scene.y >= 0.0 and scene.width >= 360.0
@@ -21,8 +21,7 @@ test "the organ, its keys and the log fit a phone, a tablet and a small laptop" 
 
 test "nothing that's clicked or pressed at random breaks the page" {
   set_time_limit(180s)
-  tab = open_tab("/")
-  tab.set_frame_rate(5)
+  tab = fresh_page()
   tab.run_random_steps(40)
 }
 

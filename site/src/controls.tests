@@ -1,6 +1,6 @@
 import test_tabs { css, open_tab, wait }
 import ./audio/web_audio { Speakers }
-import ./helpers { FakeSpeakers, advice, gauge, hold_for, numbers }
+import ./helpers { FakeSpeakers, advice, fresh_page, gauge, hold_for, numbers, triad }
 
 with test_tabs, Speakers = FakeSpeakers {}
 
@@ -21,7 +21,7 @@ test "the ledger balances after stoking, draining and playing all at once" {
   tab = open_tab("/")
   tab.click("Stoke")
   tab.click("Drain")
-  hold_for(tab, "z c b q e t i", 2s)
+  hold_for(tab, "{triad} q e t i", 2s)
   [made, stored, vented, condensed] = numbers(tab, ".ledger b") else panic("no ledger")
   expect made == stored + vented + condensed and made > 425_000 and condensed > 0
 }
@@ -54,7 +54,7 @@ test "the page asks for coal when the boiler is low, and for patience once it ha
   set_time_limit(120s)
   tab = open_tab("/")
   expect advice(tab).starts_with("Play the keys.")
-  hold_for(tab, "z c b q e t i", 3s)
+  hold_for(tab, "{triad} q e t i", 3s)
   expect gauge(tab) < 75 and advice(tab).ends_with("Stoke the fire.")
   tab.click("Stoke")
   expect advice(tab).ends_with("while the fire catches up.")
@@ -62,8 +62,7 @@ test "the page asks for coal when the boiler is low, and for patience once it ha
 
 test "the page asks for wet whistles to be drained, which dries them" {
   set_time_limit(120s)
-  tab = open_tab("/")
-  tab.set_frame_rate(5)
+  tab = fresh_page()
   wait(22s)
   expect advice(tab).starts_with("The whistles are cold and wet.")
   expect tab.count(css(".water.wet")) == 32

@@ -28,6 +28,11 @@ pub fn hold_for(tab: BrowserTab, keys: Str, time: Duration) {
   for key in keys.words() { tab.key_up(key) }
 }
 
+pub fn tap_keys(tab: BrowserTab, keys: Str) {
+  for key in keys.words() { tab.press(key) }
+}
+
+// The computer's keys for C4 E4 G4, and for C5.
 pub const triad = "z c b"
 pub const c5 = "q"
 
@@ -46,6 +51,12 @@ pub fn phone(width: Int, height: Int, has_touch: Bool = true) -> BrowserTab {
   tab.resize(width, height)
   tab.visit("/")
   tab
+}
+
+// Holds the triad for a second, and opens the log.
+pub fn read_triad(tab: BrowserTab) {
+  hold_for(tab, triad, 1s)
+  tab.press("shift+l")
 }
 
 pub fn hear_out(tab: BrowserTab) { expect becomes_true(2m, () => tab.count(css("dialog")) == 1) }
@@ -67,9 +78,13 @@ pub fn blame(tab: BrowserTab) -> Text {
 // A click that comes just after one on Close is measured, which would move the test to Chromium.
 pub fn close_dialog(tab: BrowserTab) { tab.press("escape") }
 
-// Opens the log, and ticks or unticks these pipes.
-pub fn toggle(tab: BrowserTab, pipes: [Str]) {
+pub fn open_log(tab: BrowserTab) {
   if tab.count(css(".rack")) == 1 { close_dialog(tab) }
   if tab.count(css("dialog")) == 0 { tab.click("Read the log") }
+}
+
+// Ticks or unticks these pipes in the log, which is opened if it has to be.
+pub fn toggle_widths(tab: BrowserTab, pipes: [Str]) {
+  open_log(tab)
   for pipe in pipes { tab.click("Widen the {pipe}") }
 }

@@ -1,8 +1,8 @@
 import test_tabs { BrowserTab, css, wait }
 import ./audio/web_audio { Speakers }
 import ./helpers {
-  FakeSpeakers, blame, c5, fresh_page, gauge, hear_out, hold_for, keys_down, numbers, replay, triad,
-  tuning,
+  FakeSpeakers, blame, c5, fresh_page, gauge, hear_out, hold_for, keys_down, numbers, read_triad,
+  replay, triad, tuning,
 }
 
 with test_tabs, Speakers = FakeSpeakers {}
@@ -10,8 +10,7 @@ with test_tabs, Speakers = FakeSpeakers {}
 test "the time that's spent reading the log isn't put down to the pipes" {
   set_time_limit(120s)
   tab = fresh_page()
-  hold_for(tab, triad, 1s)
-  tab.press("shift+l")
+  read_triad(tab)
   expect (tuning(tab), blame(tab)) == ("66% in tune", "Bass branch: 1,327 of 1,582")
 
   wait(30s)
@@ -124,8 +123,7 @@ test "a drain in a long silence is repeated, and again in a replay of the replay
   wait(20s)
   tab.click("Drain")
   wait(2s)
-  hold_for(tab, triad, 1s)
-  tab.press("shift+l")
+  read_triad(tab)
   expect (tuning(tab), blame(tab)) == ("58% in tune", "Bass branch: 2,316 of 2,772")
 
   replay(tab)

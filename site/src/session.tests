@@ -1,13 +1,13 @@
 import test_tabs { css, open_tab, wait }
 import ./audio/web_audio { Speakers }
-import ./helpers { FakeSpeakers, hold_for, keys_down }
+import ./helpers { FakeSpeakers, hold_for, keys_down, triad }
 
 with test_tabs, Speakers = FakeSpeakers {}
 
 test "the organ goes on cooling while the log is open, but the page that's being read stays as it is" {
   set_time_limit(120s)
   tab = open_tab("/")
-  hold_for(tab, "z c b", 200ms)
+  hold_for(tab, triad, 200ms)
   tab.press("shift+l")
   page = tab.texts(css("dialog"))
   tab.set_frame_rate(5)
@@ -49,7 +49,7 @@ test "reading the log stops the roll, whose title stays for a replay but not for
 test "a roll or a replay that's stopped before its first note leaves the log's page as it was" {
   is_replay = each(true, false)
   tab = open_tab("/")
-  hold_for(tab, "z c b", 200ms)
+  hold_for(tab, triad, 200ms)
   tab.press("shift+l")
   page = tab.texts(css("dialog"))
   if is_replay {

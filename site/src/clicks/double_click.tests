@@ -1,7 +1,7 @@
 import random
 import test_tabs { BrowserTab, css, wait }
 import ../audio/web_audio { Speakers }
-import ../helpers { FakeSpeakers, fresh_page, hear_out, hold_for, keys_down, triad, tuning }
+import ../helpers { FakeSpeakers, fresh_page, hear_out, keys_down, read_triad, tuning }
 import ../rack/rack_helpers { keep_as, keep_triad, open_rack }
 import ./pointer_helpers { Pointer, Spot, lift, middle, press, put_down }
 
@@ -12,11 +12,6 @@ fn laptop() -> BrowserTab {
   tab = fresh_page()
   tab.resize(1280, 900)
   tab
-}
-
-fn read_triad(tab: BrowserTab) {
-  hold_for(tab, triad, 1s)
-  tab.press("shift+l")
 }
 
 test "a double click on the log's replay button adds no note to the replay" {

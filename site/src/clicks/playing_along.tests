@@ -1,7 +1,7 @@
 import random
 import test_tabs { BrowserTab, becomes_true, css, wait }
 import ../audio/web_audio { Speakers }
-import ../helpers { FakeSpeakers, fresh_page, hear_out, hold_for, phone, triad }
+import ../helpers { FakeSpeakers, fresh_page, hear_out, phone, read_triad }
 import ../rack/rack_helpers { keep_triad }
 import ./pointer_helpers { Pointer, Spot, lift, middle, press, put_down }
 
@@ -175,8 +175,7 @@ test "the log goes on waiting while one finger stays down, however slowly anothe
 test "a log that's waiting can be scrolled by a finger, and then goes on waiting" {
   set_time_limit(120s)
   tab = phone(390, 640)
-  hold_for(tab, triad, 1s)
-  tab.press("shift+l")
+  read_triad(tab)
   tab.press_in("Play these notes again", "enter")
   c4 = middle(tab.bounding_box("C4"))
   while tab.count(css("dialog")) == 0 {

@@ -1,7 +1,7 @@
 import test_tabs { css, wait }
 import ../audio/web_audio { Speakers }
 import ../helpers {
-  FakeSpeakers, blame, c5, fresh_page, hear_out, hold_for, replay, toggle, tuning,
+  FakeSpeakers, blame, c5, fresh_page, hear_out, hold_for, open_log, replay, toggle_widths, tuning,
 }
 import ./rack_helpers {
   keep_as, keep_triad, keep_two_triads, listed, new_bests, open_rack, play_from_rack,
@@ -13,7 +13,7 @@ test "the log's replay of a kept page can better it, and the roll then takes its
   set_time_limit(180s)
   tab = fresh_page()
   keep_triad(tab)
-  toggle(tab, ["Bass branch"])
+  toggle_widths(tab, ["Bass branch"])
   replay(tab)
   expect tuning(tab) == "100% in tune (66% last time)"
   expect new_bests(tab) == ["A new best for “Triad”."]
@@ -22,7 +22,7 @@ test "the log's replay of a kept page can better it, and the roll then takes its
   tab.reload()
   play_from_rack(tab, "Triad")
   expect tuning(tab) == "66% in tune (best 100%)" and new_bests(tab) == []
-  toggle(tab, ["Main", "Aft run"])
+  toggle_widths(tab, ["Main", "Aft run"])
   open_rack(tab)
   tab.click("Fit its pipes: Triad")
   expect tab.texts(css(".pipe.wide text")) == ["Bass branch ▲"]
@@ -30,7 +30,7 @@ test "the log's replay of a kept page can better it, and the roll then takes its
   expect (tuning(tab), blame(tab)) == ("100% in tune (best 100%)", "Bass branch: 338 of 602")
 
   // A tie changes nothing, even on other pipes.
-  toggle(tab, ["Main"])
+  toggle_widths(tab, ["Main"])
   replay(tab)
   expect tuning(tab) == "100% in tune (100% last time)" and new_bests(tab) == []
   expect listed(tab) == ["Triad | 100% | Bass branch"]
@@ -59,7 +59,7 @@ test "only a playing that's whole and has nothing added betters a roll, and only
   set_time_limit(180s)
   tab = fresh_page()
   keep_two_triads(tab)
-  toggle(tab, ["Bass branch"])
+  toggle_widths(tab, ["Bass branch"])
   open_rack(tab)
   tab.click("Play Two triads")
   wait(4400ms)
@@ -90,7 +90,7 @@ test "a playing is judged however it ends after its last note, unless a note is 
   ending = each("Stop the roll", "My rolls", "C5")
   tab = fresh_page()
   keep_triad(tab)
-  toggle(tab, ["Bass branch"])
+  toggle_widths(tab, ["Bass branch"])
   tab.click("Play these notes again")
   wait(4200ms)
   if ending == "C5" { tab.press(c5) } else { tab.click(ending) }
@@ -99,7 +99,7 @@ test "a playing is judged however it ends after its last note, unless a note is 
   expect listed(tab)[0].contains("100%") == is_bettered
 
   // Reading the page again doesn't offer it as a best again.
-  toggle(tab, [])
+  open_log(tab)
   expect new_bests(tab).size == Int(is_bettered)
 }
 
@@ -109,11 +109,11 @@ test "a best that was set in another tab doesn't fall" {
   keep_triad(tab)
   other = fresh_page()
   play_from_rack(other, "Triad")
-  toggle(other, ["Bass branch"])
+  toggle_widths(other, ["Bass branch"])
   play_from_rack(other, "Triad")
   expect tuning(other) == "100% in tune (best 66%)"
 
-  toggle(tab, ["Main", "Aft run"])
+  toggle_widths(tab, ["Main", "Aft run"])
   replay(tab)
   expect tuning(tab) == "86% in tune (66% last time)" and new_bests(tab) == []
   for either in [tab, other] { expect listed(either) == ["Triad | 100% | Bass branch"] }
@@ -125,8 +125,8 @@ test "two tabs that play a roll at the same time leave it with the higher score"
   keep_triad(first)
   play_from_rack(second, "Triad")
   (higher, lower) = each((first, second), (second, first))
-  toggle(higher, ["Bass branch"])
-  toggle(lower, ["Main"])
+  toggle_widths(higher, ["Bass branch"])
+  toggle_widths(lower, ["Main"])
   for tab in [first, second] { open_rack(tab) }
   for tab in [first, second] { tab.click("Play Triad") }
   for tab in [first, second] { hear_out(tab) }
@@ -138,7 +138,7 @@ test "a new best that the browser won't save isn't called one" {
   set_time_limit(120s)
   tab = fresh_page()
   keep_triad(tab)
-  toggle(tab, ["Bass branch"])
+  toggle_widths(tab, ["Bass branch"])
   tab.set_storage_full(true)
   replay(tab)
   expect new_bests(tab) == ["That beat the best for “Triad”, but this browser wouldn't save it."]

@@ -12,6 +12,8 @@ test "a long name is cut to whole characters on the file, and is whole inside it
     ("की".repeat(40), "की".repeat(33)),
     ("e" + "\u{301}".repeat(150), Text("Roll")),
     (Text("Triad"), Text("Triad")),
+    (Text("Two triads"), Text("Two triads")),
+    (Text("Roll 1"), Text("Roll 1")),
   )
   tab = fresh_page()
   keep_triad(tab, name: name)

@@ -1,20 +1,20 @@
 import test_tabs { css, wait }
 import ../audio/web_audio { Speakers }
 import ../helpers {
-  FakeSpeakers, blame, c5, fresh_page, gauge, hear_out, hold_for, keys_down, numbers, triad, tuning,
+  FakeSpeakers, blame, c5, fresh_page, gauge, hear_out, hold_for, keys_down, numbers, read_triad,
+  triad, tuning,
 }
-import ./rack_helpers { alerts, keep_as, keep_triad, listed, open_rack, play_from_rack }
+import ./rack_helpers { alerts, keep_as, keep_triad, listed, open_rack, play_from_rack, remarks }
 
 with test_tabs, Speakers = FakeSpeakers {}
 
 test "a roll is kept with the pipes that it was played on, and plays the same after a reload" {
   set_time_limit(120s)
   tab = fresh_page()
-  hold_for(tab, triad, 1s)
-  tab.press("shift+l")
+  read_triad(tab)
   tab.click("Widen the Bass branch")
   keep_as(tab, " Triad ")
-  expect tab.texts(css(".keeping")) == ["It's in My rolls, as “Triad”."]
+  expect remarks(tab) == "It's in My rolls, as “Triad”."
   expect listed(tab) == ["Triad | 66% | No wide pipes"]
 
   tab.reload()
@@ -50,8 +50,7 @@ test "a name that can't be used is refused with the reason, and she can try anot
 test "typing a name works nothing on the organ, and nor do the keys once it has been kept" {
   set_time_limit(120s)
   tab = fresh_page()
-  hold_for(tab, triad, 1s)
-  tab.press("shift+l")
+  read_triad(tab)
   page = tab.texts(css(".findings, .tables, figure"))
   tab.click("Keep this roll")
   for dialogs in [2, 1] {
@@ -99,8 +98,7 @@ test "a performance with too long a silence can't be kept, and the log says why"
   hold_for(tab, c5, 1s)
   tab.press("shift+l")
   expect tab.is_disabled("Keep this roll")
-  expect tab.texts(css(".keeping"))
-    == ["A silence of over 60 seconds was too long for this roll to be kept."]
+  expect remarks(tab) == "A silence of over 60 seconds was too long for this roll to be kept."
 }
 
 test "a tune can be kept, and its own button still starts from the organ as it is" {

@@ -1,29 +1,26 @@
 import crc { crc32 }
 import test_tabs { BrowserTab, css, wait }
 import ../audio/web_audio { Speakers }
-import ../helpers { FakeSpeakers, fresh_page, hold_for, numbers, replay, toggle, triad, tuning }
+import ../helpers {
+  FakeSpeakers, fresh_page, hold_for, numbers, replay, toggle_widths, triad, tuning,
+}
 import ./rack_helpers {
-  alerts, downloaded, edited, keep_as, keep_triad, listed, new_bests, open_file, play_from_rack,
+  alerts, download, edited, keep_as, keep_triad, listed, new_bests, open_file, play_from_rack,
+  remarks,
 }
 
 with test_tabs, Speakers = FakeSpeakers {}
 
-fn keeping(tab: BrowserTab) -> Text { tab.texts(css(".keeping")).join("") }
 fn shortfalls(tab: BrowserTab) -> List<Int> { numbers(tab, ".pipes .units") }
 
 // A roll is tried without its idle pipes on another thread, which takes a moment.
 fn wait_for_trial() { wait(200ms) }
 
-fn keep(tab: BrowserTab, name: Str) {
-  keep_as(tab, name)
-  wait_for_trial()
-}
-
 // Holds the keys for a second on a fresh page, widens these pipes and replays.
 fn replayed_on(pipes: [Str], keys: Str = triad) -> BrowserTab {
   tab = fresh_page()
   hold_for(tab, keys, 1s)
-  toggle(tab, pipes)
+  toggle_widths(tab, pipes)
   replay(tab)
   tab
 }
@@ -33,8 +30,9 @@ test "an idle pipe is left off a kept roll and its file, but stays wide on the o
   tab = replayed_on(["Bass branch", "Treble branch"])
   expect (shortfalls(tab)[1], shortfalls(tab)[6]) == (338, 0)
   page = tab.texts(css(".findings, .tables, figure"))
-  keep(tab, "Triad")
-  expect keeping(tab) == "It's in My rolls, as “Triad”. It didn't need the Treble branch."
+  keep_as(tab, "Triad")
+  wait_for_trial()
+  expect remarks(tab) == "It's in My rolls, as “Triad”. It didn't need the Treble branch."
   expect tab.is_checked("Widen the Bass branch") and tab.is_checked("Widen the Treble branch")
   expect tab.texts(css(".findings, .tables, figure")) == page
   expect listed(tab) == ["Triad | 100% | Bass branch"]
@@ -42,15 +40,16 @@ test "an idle pipe is left off a kept roll and its file, but stays wide on the o
   expect listed(tab) == ["Triad | 100% | Bass branch"]
 
   friend = fresh_page(browser: "friend")
-  open_file(friend, downloaded(tab, "Triad"))
+  open_file(friend, download(tab, "Triad").text())
   expect listed(friend) == ["Triad | 100% | Bass branch"]
 }
 
 test "two idle pipes are named in the order of the log's table" {
   set_time_limit(120s)
   tab = replayed_on(["Treble branch", "Alto branch"])
-  keep(tab, "Triad")
-  expect keeping(tab)
+  keep_as(tab, "Triad")
+  wait_for_trial()
+  expect remarks(tab)
     == "It's in My rolls, as “Triad”. It didn't need the Alto branch or the Treble branch."
   expect listed(tab) == ["Triad | 66% | No wide pipes"]
 }
@@ -59,8 +58,9 @@ test "pipes that both have a shortfall are both kept, and the log says no more" 
   set_time_limit(120s)
   tab = replayed_on(["Main", "Bass branch"])
   expect shortfalls(tab)[..2] == [57, 335]
-  keep(tab, "Triad")
-  expect keeping(tab) == "It's in My rolls, as “Triad”."
+  keep_as(tab, "Triad")
+  wait_for_trial()
+  expect remarks(tab) == "It's in My rolls, as “Triad”."
   expect listed(tab) == ["Triad | 100% | Main and Bass branch"]
 }
 
@@ -68,8 +68,9 @@ test "pipes with no shortfall stay on a roll that couldn't give its score withou
   set_time_limit(120s)
   tab = replayed_on(["Main", "Midship run"], keys: "i p ]")
   expect (shortfalls(tab)[0], shortfalls(tab)[2]) == (0, 0)
-  keep(tab, "High")
-  expect keeping(tab) == "It's in My rolls, as “High”."
+  keep_as(tab, "High")
+  wait_for_trial()
+  expect remarks(tab) == "It's in My rolls, as “High”."
   tab.reload()
   expect listed(tab) == ["High | 95% | Main and Midship run"]
   tab.click("Fit its pipes: High")
@@ -87,15 +88,16 @@ test "a replay that was stopped early is kept with the pipes that the whole perf
   hold_for(tab, triad, 1s)
   wait(1s)
   hold_for(tab, "n q w", 1s)
-  toggle(tab, ["Bass branch", pipe])
+  toggle_widths(tab, ["Bass branch", pipe])
   replay(tab)
   expect (shortfalls(tab)[1], shortfalls(tab)[row]) == (338, shortfall)
   tab.click("Play these notes again")
   wait(4400ms)
   tab.click("Stop the roll")
-  keep(tab, "Two")
+  keep_as(tab, "Two")
+  wait_for_trial()
   expect (shortfalls(tab)[1], shortfalls(tab)[row]) == (338, 0)
-  expect keeping(tab) == "It's in My rolls, as “Two”.{said}"
+  expect remarks(tab) == "It's in My rolls, as “Two”.{said}"
   expect listed(tab) == ["Two | {facts}"]
 }
 
@@ -103,10 +105,11 @@ test "nothing is said to be left off a roll that the browser won't save" {
   set_time_limit(120s)
   tab = replayed_on(["Treble branch"])
   tab.set_storage_full(true)
-  keep(tab, "Triad")
+  keep_as(tab, "Triad")
+  wait_for_trial()
   expect alerts(tab) == ["This browser wouldn't save the change, so your rack is as it was."]
   tab.click("Cancel")
-  expect keeping(tab) == "" and listed(tab) == []
+  expect remarks(tab) == "" and listed(tab) == []
 }
 
 test "a name is refused before the roll is tried, and giving up while it's tried keeps nothing" {
@@ -119,14 +122,14 @@ test "a name is refused before the roll is tried, and giving up while it's tried
   expect alerts(tab) == [] and tab.attribute("Keep", "aria-busy") == "true"
   tab.click("Cancel")
   wait_for_trial()
-  expect keeping(tab) == "" and listed(tab) == []
+  expect remarks(tab) == "" and listed(tab) == []
 }
 
 // Keeps the triad at 66%, and widens the main and the aft run.
 fn ready_to_better() -> BrowserTab {
   tab = fresh_page()
   keep_triad(tab)
-  toggle(tab, ["Main", "Aft run"])
+  toggle_widths(tab, ["Main", "Aft run"])
   tab
 }
 
@@ -155,8 +158,9 @@ test "an idle pipe is left off a new best, but stays wide on the organ" {
 test "a new best keeps the pipes that made it one, though they show no shortfall" {
   set_time_limit(120s)
   tab = replayed_on([], keys: "i p ]")
-  keep(tab, "High")
-  toggle(tab, ["Main", "Midship run"])
+  keep_as(tab, "High")
+  wait_for_trial()
+  toggle_widths(tab, ["Main", "Midship run"])
   replay(tab)
   wait_for_trial()
   expect new_bests(tab) == ["A new best for “High”."]
@@ -166,7 +170,8 @@ test "a new best keeps the pipes that made it one, though they show no shortfall
 test "a rack that's already open shows each new best without its idle pipe" {
   set_time_limit(120s)
   tab = ready_to_better()
-  keep(tab, "Copy")
+  keep_as(tab, "Copy")
+  wait_for_trial()
   end_replay_by(tab, "My rolls")
   wait_for_trial()
   expect listed(tab) == ["Copy | 86% | Main", "Triad | 86% | Main"]
@@ -196,8 +201,9 @@ test "a new best isn't lost if the page is reloaded, or the storage fills, while
 test "a roll that was opened or saved with an idle pipe still lists it after a tie" {
   set_time_limit(120s)
   sender = replayed_on(["Bass branch", "Treble branch"])
-  keep(sender, "Triad")
-  file = edited(downloaded(sender, "Triad"), `["bass"]`, `["bass","treble"]`)
+  keep_as(sender, "Triad")
+  wait_for_trial()
+  file = edited(download(sender, "Triad").text(), `["bass"]`, `["bass","treble"]`)
   sender.close()
 
   tab = fresh_page(browser: "friend")
@@ -211,14 +217,15 @@ test "a roll that was opened or saved with an idle pipe still lists it after a t
   tab.click("Fit its pipes: Triad")
   play_from_rack(tab, "Triad")
   wait_for_trial()
-  expect tuning(tab) == "100% in tune (best 100%)" and new_bests(tab) == [] and keeping(tab) == ""
+  expect tuning(tab) == "100% in tune (best 100%)" and new_bests(tab) == [] and remarks(tab) == ""
   expect listed(tab) == ["Triad | 100% | Bass branch and Treble branch"]
 
   // A copy is a roll that's newly kept, even if it's taken from a playing that was stopped.
   tab.click("Play Triad")
   wait(3400ms)
   tab.click("Stop the roll")
-  keep(tab, "Copy")
+  keep_as(tab, "Copy")
+  wait_for_trial()
   expect listed(tab)
     == ["Copy | 100% | Bass branch", "Triad | 100% | Bass branch and Treble branch"]
 }
@@ -229,22 +236,24 @@ test "a pipe stays if it went short only after the point where the replay was st
   hold_for(tab, "z", 1s)
   wait(1s)
   hold_for(tab, "z c", 1s)
-  toggle(tab, ["Bass branch"])
+  toggle_widths(tab, ["Bass branch"])
   replay(tab)
   expect shortfalls(tab)[1] == 71
   tab.click("Play these notes again")
   wait(4400ms)
   tab.click("Stop the roll")
   expect shortfalls(tab)[1] == 0
-  keep(tab, "Pair")
-  expect keeping(tab) == "It's in My rolls, as “Pair”."
+  keep_as(tab, "Pair")
+  wait_for_trial()
+  expect remarks(tab) == "It's in My rolls, as “Pair”."
   expect listed(tab) == ["Pair | 100% | Bass branch"]
 }
 
 test "a page that was kept under two names has a new best for each, and says what each didn't need" {
   set_time_limit(120s)
   tab = ready_to_better()
-  keep(tab, "Copy")
+  keep_as(tab, "Copy")
+  wait_for_trial()
   replay(tab)
   wait_for_trial()
   expect new_bests(tab) == [

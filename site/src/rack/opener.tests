@@ -3,7 +3,7 @@ import test_tabs { css, wait }
 import ../audio/web_audio { Speakers }
 import ../helpers { FakeSpeakers, blame, fresh_page, numbers, tuning }
 import ./rack_helpers {
-  alerts, choose_file, downloaded, edited, keep_as, keep_triad, keep_two_triads, listed, open_file,
+  alerts, choose_file, download, edited, keep_as, keep_triad, keep_two_triads, listed, open_file,
   play_from_rack,
 }
 
@@ -13,7 +13,7 @@ test "a downloaded roll opens in another browser with its real score, and leaves
   set_time_limit(180s)
   tab = fresh_page()
   keep_two_triads(tab)
-  file = downloaded(tab, "Two triads")
+  file = download(tab, "Two triads").text()
   tab.close()
 
   friend = fresh_page(browser: "friend")
@@ -42,7 +42,7 @@ test "a file that can't be added is refused with the reason, and changes nothing
   set_time_limit(180s)
   tab = fresh_page()
   keep_triad(tab)
-  file = edited(downloaded(tab, "Triad"), "Triad", "Sent")
+  file = edited(download(tab, "Triad").text(), "Triad", "Sent")
   picture: List<u8> = [0x89, 0x50, 0x4e, 0x47, 0x0d, 0x0a, 0x1a, 0x0a, 0xff]
   not_whole = "That file isn't a whole roll."
   beyond_organ = "That roll goes beyond what the organ can do."
@@ -76,7 +76,7 @@ test "a file whose name can't be used asks for another, and adds nothing if she 
   set_time_limit(120s)
   tab = fresh_page()
   keep_triad(tab)
-  file = downloaded(tab, "Triad")
+  file = download(tab, "Triad").text()
   for name in [Text(" "), "x".repeat(41), Text("at the river")] {
     open_file(tab, edited(file, "Triad", name))
     expect tab.is_visible("Give this roll another name")
@@ -94,7 +94,7 @@ test "a twenty-first roll is refused, whether it's kept or opened, until one is 
   keep_as(tab, "One more")
   expect alerts(tab) == [full]
   tab.click("Cancel")
-  file = edited(downloaded(tab, "Roll 1"), "Roll 1", "Sent")
+  file = edited(download(tab, "Roll 1").text(), "Roll 1", "Sent")
   open_file(tab, file)
   expect alerts(tab) == [full]
   expect listed(tab) == List.filled_by(20, at => "Roll {20 - at} | 66% | No wide pipes")
@@ -115,7 +115,7 @@ test "a file that's being read keeps out a second, and its question waits for he
   set_time_limit(120s)
   tab = fresh_page()
   keep_triad(tab)
-  file = downloaded(tab, "Triad")
+  file = download(tab, "Triad").text()
   choose_file(tab, file)
   was_dimmed = tab.is_disabled("Open a roll")
   choose_file(tab, edited(file, "Triad", "Second"))
@@ -132,7 +132,7 @@ test "a file that was cut short keeps its refusal, though a second is chosen whi
   set_time_limit(120s)
   tab = fresh_page()
   keep_triad(tab)
-  file = edited(downloaded(tab, "Triad"), "Triad", "Sent")
+  file = edited(download(tab, "Triad").text(), "Triad", "Sent")
   choose_file(tab, file.first_bytes(500))
   open_file(tab, file)
   expect alerts(tab) == ["That file isn't a whole roll."] and listed(tab).size == 1
@@ -150,7 +150,7 @@ test "whatever she does meanwhile, a file that's taken is added, refused or aske
   var rng = random.new(each(1, 2, 3))
   tab = fresh_page()
   keep_triad(tab)
-  file = downloaded(tab, "Triad")
+  file = download(tab, "Triad").text()
   var fate = Fate.over, names: List<Text> = ["Triad"]
   for turn in 0..50 {
     sent = Sent.all[rng.below(3)]
@@ -208,7 +208,7 @@ test "whatever she does meanwhile, a file that's taken is added, refused or aske
 test "closing the rack gives up the file that's being read" {
   tab = fresh_page()
   keep_triad(tab)
-  choose_file(tab, edited(downloaded(tab, "Triad"), "Triad", "Sent"))
+  choose_file(tab, edited(download(tab, "Triad").text(), "Triad", "Sent"))
   tab.click("Close")
   wait(1s)
   expect listed(tab) == ["Triad | 66% | No wide pipes"] and tab.is_enabled("Open a roll")
@@ -217,7 +217,7 @@ test "closing the rack gives up the file that's being read" {
 test "the button gets the focus back when it works again, unless she has moved on" {
   tab = fresh_page()
   keep_triad(tab)
-  file = downloaded(tab, "Triad")
+  file = download(tab, "Triad").text()
   tab.focus("Open a roll")
   open_file(tab, file)
   tab.click("Cancel")

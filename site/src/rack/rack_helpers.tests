@@ -1,6 +1,6 @@
 // What the page tests share for keeping rolls, and for the rack and its files.
 import test_tabs { BrowserTab, TestFile, css, wait }
-import ../helpers { close_dialog, hear_out, hold_for, triad }
+import ../helpers { close_dialog, hear_out, hold_for, read_triad, triad }
 
 // Keeps the page of the log that's open.
 pub fn keep_as(tab: BrowserTab, name: Str) {
@@ -11,8 +11,7 @@ pub fn keep_as(tab: BrowserTab, name: Str) {
 
 // Plays the triad and keeps it, and leaves the log open.
 pub fn keep_triad(tab: BrowserTab, name: Str = "Triad") {
-  hold_for(tab, triad, 1s)
-  tab.press("shift+l")
+  read_triad(tab)
   keep_as(tab, name)
 }
 
@@ -45,18 +44,15 @@ pub fn play_from_rack(tab: BrowserTab, name: Str) {
 
 pub fn alerts(tab: BrowserTab) -> List<Text> { tab.texts(css("dialog [role=alert]")) }
 
+// What the log says about keeping its page, and about a replay that was too long to compare.
+pub fn remarks(tab: BrowserTab) -> Text { tab.texts(css(".keeping, .overrun")).join("") }
+
 pub fn new_bests(tab: BrowserTab) -> List<Text> { tab.texts(css(".new-best")) }
 
 pub fn download(tab: BrowserTab, name: Str) -> TestFile {
   open_rack(tab)
   tab.click("Download {name}")
   tab.downloads().last() else panic("nothing was downloaded")
-}
-
-pub fn downloaded(tab: BrowserTab, name: Str) -> Text {
-  file = download(tab, name)
-  expect file.name == "{name}.roll.json"
-  file.text()
 }
 
 // The file is being read until the test next waits.

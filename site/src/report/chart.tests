@@ -1,12 +1,12 @@
 import test_tabs { css, open_tab, wait }
 import ../audio/web_audio { Speakers }
-import ../helpers { FakeSpeakers }
+import ../helpers { FakeSpeakers, fresh_page, tap_keys, triad }
 
 with test_tabs, Speakers = FakeSpeakers {}
 
 test "each note is drawn at its pitch and time, in the color of its verdict" {
   tab = open_tab("/")
-  for key in ["z", "c", "b"] { tab.press(key) }
+  tap_keys(tab, triad)
   wait(5s)
   tab.press("z")
   wait(5s)
@@ -25,9 +25,8 @@ test "each note is drawn at its pitch and time, in the color of its verdict" {
 
 test "a long performance shows its last ninety seconds, and a brief fault isn't rounded away" {
   set_time_limit(120s)
-  tab = open_tab("/")
-  tab.set_frame_rate(5)
-  for key in ["z", "c", "b"] { tab.press(key) }
+  tab = fresh_page()
+  tap_keys(tab, triad)
   tab.key_down("]")
   wait(95s)
   tab.press("shift+l")

@@ -1,6 +1,8 @@
 import test_tabs { css, open_tab, role, wait }
 import ../audio/web_audio { Speakers }
-import ../helpers { FakeSpeakers, blame, fresh_page, gauge, hold_for, keys_down, numbers }
+import ../helpers {
+  FakeSpeakers, blame, c5, fresh_page, gauge, hold_for, keys_down, numbers, tap_keys, triad,
+}
 import ../rules/notes { Note }
 import ../rules/organ { Organ }
 
@@ -25,7 +27,7 @@ test "single notes leave no bottleneck and no chords" {
 
 test "a chord's shortfall is put down to the pipes that lost the pressure" {
   tab = open_tab("/")
-  for key in ["z", "c", "b"] { tab.press(key) }
+  tap_keys(tab, triad)
   wait(300ms)
   tab.press("shift+l")
 
@@ -68,7 +70,7 @@ test "each fault has its own remedy" {
 
 test "the log can be read again, until the next note begins a new page" {
   tab = open_tab("/")
-  hold_for(tab, "z c b", 200ms)
+  hold_for(tab, triad, 200ms)
   expect tab.count(css(".blamed")) == 0
   tab.press("shift+l")
   tab.press("escape")
@@ -77,7 +79,7 @@ test "the log can be read again, until the next note begins a new page" {
   tab.press("shift+l")
   expect tab.texts(css(".blame h3")) == ["Bottleneck: Bass branch"]
   tab.press("escape")
-  hold_for(tab, "q", 200ms)
+  hold_for(tab, c5, 200ms)
   tab.press("shift+l")
   expect tab.texts(css(".blame h3")) == ["No bottleneck"]
 }
@@ -94,8 +96,7 @@ test "opening the log lets go of the keys, and typing in it plays nothing" {
 
 test "the log opens by itself when a roll ends, but not if it's stopped before a note" {
   set_time_limit(120s)
-  tab = open_tab("/")
-  tab.set_frame_rate(5)
+  tab = fresh_page()
   tab.click("Daisy Bell")
   wait(1s)
   tab.click("Stop the roll")
@@ -114,7 +115,7 @@ test "the log opens by itself when a roll ends, but not if it's stopped before a
 
 test "widening the bottleneck brings the same chord into tune when it's played again" {
   tab = open_tab("/")
-  for key in ["z", "c", "b"] { tab.press(key) }
+  tap_keys(tab, triad)
   wait(300ms)
   tab.press("shift+l")
   tab.click("Widen the Bass branch")
@@ -134,8 +135,7 @@ test "widening the bottleneck brings the same chord into tune when it's played a
 
 test "a long performance is replayed from partway, and so isn't compared with last time" {
   set_time_limit(180s)
-  tab = open_tab("/")
-  tab.set_frame_rate(5)
+  tab = fresh_page()
   hold_for(tab, "p", 10s)
   hold_for(tab, "]", 85s)
   tab.press("shift+l")
@@ -170,7 +170,7 @@ test "a third pipe can be widened only by giving up one of the other two" {
 test "a replay that's stopped partway can still be played again in full" {
   tab = open_tab("/")
   hold_for(tab, "p", 500ms)
-  hold_for(tab, "z c b", 500ms)
+  hold_for(tab, triad, 500ms)
   tab.press("shift+l")
   tab.click("Play these notes again")
   wait(3300ms)
@@ -186,7 +186,7 @@ test "a replay that's stopped early or played along with isn't compared with las
   is_stopped = each(true, false)
   tab = open_tab("/")
   hold_for(tab, "p", 500ms)
-  for key in ["z", "c", "b"] { tab.press(key) }
+  tap_keys(tab, triad)
   wait(300ms)
   tab.press("shift+l")
   tab.click("Play these notes again")

@@ -1,6 +1,6 @@
 import test_tabs { BrowserTab, css, open_tab, wait }
 import ../audio/web_audio { Speakers }
-import ../helpers { FakeSpeakers }
+import ../helpers { FakeSpeakers, fresh_page }
 
 with test_tabs, Speakers = FakeSpeakers {}
 
@@ -29,8 +29,7 @@ test "steam is drawn in just the pipes that feed an open whistle" {
 
 test "idle whistles turn blue and fill with water, while one that's played stays bright and dry" {
   set_time_limit(120s)
-  tab = open_tab("/")
-  tab.set_frame_rate(5)
+  tab = fresh_page()
   tab.key_down("q")
   wait(22s)
   expect figure(tab, "[data-note=C5] .chill", "opacity") < 0.05
@@ -42,8 +41,7 @@ test "idle whistles turn blue and fill with water, while one that's played stays
 
 test "an idle whistle sputters on its next note, and then comes into tune" {
   set_time_limit(120s)
-  tab = open_tab("/")
-  tab.set_frame_rate(5)
+  tab = fresh_page()
   wait(40s)
   tab.set_frame_rate(60)
   wait(200ms)
