@@ -1,11 +1,44 @@
-import test_tabs { BrowserTab, css, wait }
+import test_tabs { BrowserTab, css, open_tab, wait }
 import ./audio/web_audio { Speakers }
 import ./helpers {
   FakeSpeakers, blame, c5, fresh_page, gauge, hear_out, hold_for, keys_down, numbers, read_triad,
-  replay, triad, tuning,
+  replay, tap_keys, triad, tuning,
 }
 
 with test_tabs, Speakers = FakeSpeakers {}
+
+// The seconds of a roll, up to `seconds`, just after which the fire door was seen to be open.
+fn watch_door(tab: BrowserTab, seconds: Int, stoking: [Int] = []) -> List<Int> {
+  var openings = List<Int>()
+  for second in 0..seconds {
+    if stoking.has(second) { tab.click("Stoke") }
+    wait(400ms)
+    if tab.count(css(".door.open")) == 1 { openings.push(second) }
+    wait(600ms)
+  }
+
+  openings
+}
+
+test "widening the bottleneck brings the same chord into tune when it's played again" {
+  tab = open_tab("/")
+  tap_keys(tab, triad)
+  wait(300ms)
+  tab.press("shift+l")
+  tab.click("Widen the Bass branch")
+  expect numbers(tab, ".units") == [29, 141, 0, 0, 0, 0, 0]
+  tab.click("Play these notes again")
+  expect tab.texts(css(".pipe.wide text")) == ["Bass branch"]
+  wait(3050ms)
+  expect keys_down(tab) == ["Z", "C", "B"]
+  wait(1s)
+  expect tab.texts(css(".tuning h3")) == ["100% in tune (66% last time)"]
+
+  tab.press("escape")
+  hold_for(tab, "z", 200ms)
+  tab.press("shift+l")
+  expect tab.texts(css(".tuning h3")) == ["100% in tune"]
+}
 
 test "the time that's spent reading the log isn't put down to the pipes" {
   set_time_limit(120s)
@@ -63,17 +96,33 @@ test "a replay puts the steam back at once, and the books say that it was made" 
   expect (tuning(tab), blame(tab)) == ("9% in tune (8% last time)", "Midship run: 4,041 of 12,358")
 }
 
-// The seconds of a roll, up to `seconds`, just after which the fire door was seen to be open.
-fn watch_door(tab: BrowserTab, seconds: Int, stoking: [Int] = []) -> List<Int> {
-  var openings = List<Int>()
-  for second in 0..seconds {
-    if stoking.has(second) { tab.click("Stoke") }
-    wait(400ms)
-    if tab.count(css(".door.open")) == 1 { openings.push(second) }
-    wait(600ms)
-  }
+test "a replay that's stopped partway can still be played again in full" {
+  tab = open_tab("/")
+  hold_for(tab, "p", 500ms)
+  hold_for(tab, triad, 500ms)
+  tab.press("shift+l")
+  tab.click("Play these notes again")
+  wait(3300ms)
+  tab.click("Stop the roll")
+  tab.click("Play all the notes again")
+  wait(3300ms)
+  expect keys_down(tab) == ["P"]
+  wait(500ms)
+  expect keys_down(tab) == ["Z", "C", "B"]
+}
 
-  openings
+test "a replay that's stopped early or played along with isn't compared with last time" {
+  is_stopped = each(true, false)
+  tab = open_tab("/")
+  hold_for(tab, "p", 500ms)
+  tap_keys(tab, triad)
+  wait(300ms)
+  tab.press("shift+l")
+  tab.click("Play these notes again")
+  wait(3300ms)
+  if is_stopped { tab.click("Stop the roll") } else { hold_for(tab, "]", 100ms) }
+  wait(2s)
+  expect tab.has_text(css(".tuning h3"), "in tune") and tab.texts(css(".tuning small")) == []
 }
 
 test "a replay that's stopped and played again stokes where the first playing did" {
@@ -171,6 +220,27 @@ test "a performance that began in a drain waits with the cocks open, and is repl
   expect tab.count(css(".cock.open")) == 4 and gauge(tab) == 85
   hear_out(tab)
   expect (tuning(tab), blame(tab)) == ("24% in tune (24% last time)", "Bass branch: 1,448 of 1,716")
+}
+
+test "a long performance is replayed from partway, and so isn't compared with last time" {
+  set_time_limit(180s)
+  tab = fresh_page()
+  hold_for(tab, "p", 10s)
+  hold_for(tab, "]", 85s)
+  tab.press("shift+l")
+  tab.click("Play these notes again")
+
+  // The first five seconds are gone, so after three of blank paper E6 has five more to sound.
+  wait(7500ms)
+  expect keys_down(tab) == ["P"]
+  wait(1s)
+  expect keys_down(tab) == ["]"]
+  wait(86s)
+  expect tab.texts(css(".tuning h3")) == ["99% in tune"]
+  expect tab.has_text(
+    css(".overrun"),
+    "A performance of over 90 seconds was too long for a comparison",
+  )
 }
 
 test "a long performance is replayed from 90 seconds before its last note ended" {

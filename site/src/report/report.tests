@@ -113,47 +113,6 @@ test "the log opens by itself when a roll ends, but not if it's stopped before a
     == ["G4 D5 F5 G5 B5 D6", "C4 C5 E5 G5 C6 E6"]
 }
 
-test "widening the bottleneck brings the same chord into tune when it's played again" {
-  tab = open_tab("/")
-  tap_keys(tab, triad)
-  wait(300ms)
-  tab.press("shift+l")
-  tab.click("Widen the Bass branch")
-  expect numbers(tab, ".units") == [29, 141, 0, 0, 0, 0, 0]
-  tab.click("Play these notes again")
-  expect tab.texts(css(".pipe.wide text")) == ["Bass branch"]
-  wait(3050ms)
-  expect keys_down(tab) == ["Z", "C", "B"]
-  wait(1s)
-  expect tab.texts(css(".tuning h3")) == ["100% in tune (66% last time)"]
-
-  tab.press("escape")
-  hold_for(tab, "z", 200ms)
-  tab.press("shift+l")
-  expect tab.texts(css(".tuning h3")) == ["100% in tune"]
-}
-
-test "a long performance is replayed from partway, and so isn't compared with last time" {
-  set_time_limit(180s)
-  tab = fresh_page()
-  hold_for(tab, "p", 10s)
-  hold_for(tab, "]", 85s)
-  tab.press("shift+l")
-  tab.click("Play these notes again")
-
-  // The first five seconds are gone, so after three of blank paper E6 has five more to sound.
-  wait(7500ms)
-  expect keys_down(tab) == ["P"]
-  wait(1s)
-  expect keys_down(tab) == ["]"]
-  wait(86s)
-  expect tab.texts(css(".tuning h3")) == ["99% in tune"]
-  expect tab.has_text(
-    css(".overrun"),
-    "A performance of over 90 seconds was too long for a comparison",
-  )
-}
-
 test "a third pipe can be widened only by giving up one of the other two" {
   tab = open_tab("/")
   hold_for(tab, "z", 200ms)
@@ -165,35 +124,6 @@ test "a third pipe can be widened only by giving up one of the other two" {
   tab.click("Widen the Main")
   tab.click("Widen the Bass branch")
   expect tab.texts(css(".pipe.wide text")) == ["Bass branch", "Aft run"]
-}
-
-test "a replay that's stopped partway can still be played again in full" {
-  tab = open_tab("/")
-  hold_for(tab, "p", 500ms)
-  hold_for(tab, triad, 500ms)
-  tab.press("shift+l")
-  tab.click("Play these notes again")
-  wait(3300ms)
-  tab.click("Stop the roll")
-  tab.click("Play all the notes again")
-  wait(3300ms)
-  expect keys_down(tab) == ["P"]
-  wait(500ms)
-  expect keys_down(tab) == ["Z", "C", "B"]
-}
-
-test "a replay that's stopped early or played along with isn't compared with last time" {
-  is_stopped = each(true, false)
-  tab = open_tab("/")
-  hold_for(tab, "p", 500ms)
-  tap_keys(tab, triad)
-  wait(300ms)
-  tab.press("shift+l")
-  tab.click("Play these notes again")
-  wait(3300ms)
-  if is_stopped { tab.click("Stop the roll") } else { hold_for(tab, "]", 100ms) }
-  wait(2s)
-  expect tab.has_text(css(".tuning h3"), "in tune") and tab.texts(css(".tuning small")) == []
 }
 
 test "whistles that the pipes choke aren't put down to the boiler alone" {
