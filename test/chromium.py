@@ -70,7 +70,10 @@ class Tab:
                 return reply["result"] if "result" in reply else sys.exit(f"{method}: {reply}")
 
     def visit(self, address, script):
-        """A browser remembers that a tab has been touched, so each visit gets a new one."""
+        """Loads the page and waits for its keyboard.
+
+        A browser remembers that a tab has been touched, so each visit gets a new one.
+        """
         self.session = {}
         if self.target:
             self.call("Target.closeTarget", targetId=self.target)
@@ -80,6 +83,7 @@ class Tab:
         self.call("Page.enable")
         self.call("Page.addScriptToEvaluateOnNewDocument", source=script)
         self.call("Page.navigate", url=address)
+        self.expect("the keyboard", "document.querySelectorAll('.key').length", lambda keys: keys == 32)
 
     def evaluate(self, code):
         return self.call("Runtime.evaluate", expression=code, returnByValue=True)["result"].get("value")

@@ -31,7 +31,6 @@ def roll_named(name):
 
 def fill_rack(tab, address, files):
     tab.visit(address, STEPS)
-    tab.expect("the keyboard", "document.querySelectorAll('.key').length", lambda keys: keys == 32)
     tab.evaluate("press('My rolls')")
     tab.expect("an empty rack", "texts('.rack hgroup p')", lambda found: found == ["0 of 20 in your rack"])
     for name, file in zip(NAMES, files):

@@ -75,7 +75,6 @@ def keep(tab, name):
 
 with serve_and_open() as (tab, address):
     tab.visit(address, HELPERS)
-    tab.expect("the keyboard", "document.querySelectorAll('.key').length", lambda keys: keys == 32)
     tab.evaluate("press('My rolls')")
     tab.expect("the rack", "texts('dialog h2')", lambda found: found == ["My rolls"])
     roll = json.dumps(heaviest_roll())

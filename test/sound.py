@@ -53,7 +53,6 @@ def expect_silence(tab):
 def load(tab, address):
     Site.is_reachable = True
     tab.visit(address, EAVESDROP)
-    tab.expect("the keyboard", "document.querySelectorAll('.key').length", lambda keys: keys == 32)
 
     # A tap is over in a tenth of a second, which is too soon to fetch and start a synthesizer.
     tab.expect("a synthesizer before the first key", "isConnected()", bool)
