@@ -1,7 +1,11 @@
 import test_tabs { css, wait }
 import ../audio/web_audio { Speakers }
-import ../helpers { FakeSpeakers, blame, c5, fresh_page, hear_out, hold_for, open_log, replay, toggle_widths, tuning }
-import ./rack_helpers { keep_as, keep_triad, keep_two_triads, listed, new_bests, open_rack, play_from_rack }
+import ../helpers {
+  FakeSpeakers, blame, c5, fresh_page, hear_out, hold_for, open_log, replay, toggle_widths, tuning,
+}
+import ./rack_helpers {
+  keep_as, keep_triad, keep_two_triads, listed, new_bests, open_rack, play_from_rack,
+}
 
 with test_tabs, Speakers = FakeSpeakers {}
 

@@ -1,6 +1,9 @@
 import test_tabs { css, wait }
 import ../audio/web_audio { Speakers }
-import ../helpers { FakeSpeakers, blame, c5, fresh_page, gauge, hear_out, hold_for, keys_down, numbers, read_triad, triad, tuning }
+import ../helpers {
+  FakeSpeakers, blame, c5, fresh_page, gauge, hear_out, hold_for, keys_down, numbers, read_triad,
+  triad, tuning,
+}
 import ./rack_helpers { alerts, keep_as, keep_triad, listed, open_rack, play_from_rack, remarks }
 
 with test_tabs, Speakers = FakeSpeakers {}

@@ -1,8 +1,13 @@
 import crc { crc32 }
 import test_tabs { BrowserTab, css, wait }
 import ../audio/web_audio { Speakers }
-import ../helpers { FakeSpeakers, fresh_page, hold_for, numbers, replay, toggle_widths, triad, tuning }
-import ./rack_helpers { alerts, download, edited, keep_as, keep_triad, listed, new_bests, open_file, play_from_rack, remarks }
+import ../helpers {
+  FakeSpeakers, fresh_page, hold_for, numbers, replay, toggle_widths, triad, tuning,
+}
+import ./rack_helpers {
+  alerts, download, edited, keep_as, keep_triad, listed, new_bests, open_file, play_from_rack,
+  remarks,
+}
 
 with test_tabs, Speakers = FakeSpeakers {}
 

@@ -2,7 +2,10 @@ import random
 import test_tabs { css, wait }
 import ../audio/web_audio { Speakers }
 import ../helpers { FakeSpeakers, blame, fresh_page, numbers, tuning }
-import ./rack_helpers { alerts, choose_file, download, edited, keep_as, keep_triad, keep_two_triads, listed, open_file, play_from_rack }
+import ./rack_helpers {
+  alerts, choose_file, download, edited, keep_as, keep_triad, keep_two_triads, listed, open_file,
+  play_from_rack,
+}
 
 with test_tabs, Speakers = FakeSpeakers {}
 
