@@ -4,7 +4,7 @@ import ./history { History }
 import ./log { Logbook, Overrun }
 import ./organ { Chore, Organ, Tick }
 import ./performance { Attempt, Performance, Playing, RollId }
-import ./piece { Origin, Piece, Rematch }
+import ./piece { Piece, Rematch }
 import ./pipes { Refit }
 
 const own_title = "Your own playing"
@@ -90,6 +90,7 @@ pub fn LogPage.score_to_beat(self) -> ScoreToBeat? {
 // The kept rolls that this playing could better.
 pub fn LogPage.rolls_heard(self) -> List<RollId> {
   claim result.is_empty() or (@replay is some(replay) and replay.is_whole and not replay.is_joined)
+  claim result.is_empty() or @replay?.piece.origin is some(:rematch(_))
 
   @fair_rematch()?.rolls else []
 }

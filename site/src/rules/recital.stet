@@ -20,8 +20,10 @@ pub type Recital {
   is_organ_waiting: Bool = false,
 }
   // The organ waits only for the first note of a replay that put it back.
-  claim if @is_organ_waiting { @is_page_finished and @piece?.history() is not none }
-  // A replay's page has its title, and no other page has a replay.
+  claim if @is_organ_waiting {
+    @is_page_finished and @piece?.origin is some(:rematch(_) | :trial(_))
+  }
+  // Only a replay's page keeps its piece, and it has that piece's title.
   claim if @page.replay is some(replay) {
     replay.piece.title == @page.title and replay.piece.origin is :rematch(_) | :overrun(_)
   }
@@ -109,6 +111,7 @@ pub fn Recital.set_left_off(edit self, attempt: Attempt, pipes: [Pipe]) {
   if @page.attempts.find(attempt) is some(index) { @page.attempts[index].left_off = pipes }
 }
 
+// Starts the piece, with the organ put back if it has a history to go through.
 pub fn Recital.replay(edit self, edit organ: Organ, take piece: Piece) {
   if piece.history() is some(history) { organ.put_back(history.start) }
   @play(piece)
