@@ -1,8 +1,27 @@
 import test_tabs { css, open_tab, wait }
-import ./helpers { FakeSpeakers, fresh_page, hear_out, hold_for, phone, triad, tuning }
-import ./rack/rack_helpers { listed }
+import ./helpers {
+  FakeSpeakers, blame, fresh_page, hear_out, hold_for, phone, replay, triad, tuning,
+}
+import ./rack/rack_helpers { keep_as, listed }
 
 with test_tabs, Speakers = FakeSpeakers {}
+
+test "the README's example runs as shown, and its percentages fall if she waits to begin" {
+  set_time_limit(120s)
+  (delay, narrow, wide) = each((0s, 66, 100), (5s, 66, 100), (15s, 57, 86))
+  tab = fresh_page()
+  wait(delay)
+  hold_for(tab, triad, 1s)
+  tab.click("Read the log")
+  expect tab.texts(css(".findings h3")) == ["Bottleneck: Bass branch", "{narrow}% in tune"]
+  if delay <= 5s { expect blame(tab) == "Bass branch: 1,327 of 1,582" }
+
+  tab.click("Widen the Bass branch")
+  replay(tab)
+  expect tuning(tab) == "{wide}% in tune ({narrow}% last time)"
+  keep_as(tab, "Triad")
+  expect listed(tab) == ["Triad | {wide}% | Bass branch"]
+}
 
 test "the organ, its keys and the log fit a phone, a tablet and a small laptop" {
   set_time_limit(120s)
